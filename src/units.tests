@@ -1,0 +1,49 @@
+test "decimals, fractions and mixed numbers are read exactly" {
+  expect Unit.millimetre.parse("12") == 12_000_000
+  expect Unit.millimetre.parse("0.05") == 50_000
+  expect Unit.millimetre.parse(".5") == 500_000
+  expect Unit.inch.parse("3/8") == 9_525_000
+  expect Unit.inch.parse("0.375") == 9_525_000
+  expect Unit.inch.parse("1-1/2") == 38_100_000
+  expect Unit.millimetre.parse("1000000") == max_length
+}
+
+test "anything else isn't a length" {
+  word = each(
+    "",
+    ".",
+    "5.",
+    "-3",
+    "+3",
+    "-1/2",
+    "1/0",
+    "1/",
+    "1/2/3",
+    "1.5/2",
+    "1-2",
+    "1,5",
+    "1e3",
+    "nan",
+    "5mm",
+    "1.-5",
+    "1000000.001",
+    "99999999999999999999",
+    "9223372036854775807",
+  )
+  expect Unit.millimetre.parse(word) is none
+}
+
+test "lengths are written as a smith would write them" {
+  expect Unit.millimetre.show(0) == "0"
+  expect Unit.millimetre.show(412_500_000) == "412.5"
+  expect Unit.inch.show(9_525_000) == "3/8"
+  expect Unit.inch.show(51_593_750) == "2-1/32"
+  expect Unit.inch.show(2_540_000) == "0.1"
+  expect Unit.millimetre.show_rounded(1_249_999) == "1.2"
+  expect Unit.millimetre.show_rounded(1_950_000) == "2"
+  expect Unit.inch.show_rounded(25_000_000) == "31/32"
+}
+
+test "a length reads back as it was written" (unit: Unit, length: Length) {
+  expect unit.parse(unit.show(length)) == length
+}
