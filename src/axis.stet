@@ -1,0 +1,110 @@
+// Measures a piece along its neutral axis.
+//
+// A shape gives the inside face of the piece as a chain of circular arcs. The axis runs outside
+// that face, by a fixed share of the bar's thickness at each place. Lengths are in nanometres, and
+// angles in radians.
+import ./bar { Taper }
+import ./units { PositiveLength, million }
+
+// Where the neutral axis is, in millionths of the thickness from the inside of the bend.
+pub type Neutral = Int where 0 < it < million
+
+pub const mid_thickness: Neutral = million / 2
+
+// A part of the inside face, which bends left if `turn` is positive, and right if it's negative. A
+// straight has no turn, and a sharp corner has no length.
+pub data Arc { length: F64, turn: F64 }
+
+// An arc, and the bar that lies along it.
+pub data Stretch { arc: Arc, start_thickness: F64, end_thickness: F64 }
+
+// `plain_length` is the length of the axis outside the tapers. `stretches` go from tip to tip.
+pub data Axis { plain_length: F64, stretches: List<Stretch> }
+
+pub type TaperProblem = too_steep(Taper) | too_long
+
+fn Arc.part(self, share: F64) -> Arc { Arc { length: @length * share, turn: @turn * share } }
+
+// Returns the length of a line that runs outside the arc, at a fixed distance.
+fn Arc.length_at(self, offset: F64) -> F64 { @length + @turn.abs() * offset }
+
+fn Stretch.reversed(self) -> Stretch {
+  Stretch { arc: @arc, start_thickness: @end_thickness, end_thickness: @start_thickness }
+}
+
+// Lays a bar along the face, with `first` at the face's start and `second` at its end. A taper's
+// length is measured along the axis, so how much of the face it covers has to be found.
+pub fn measure(
+  face: [Arc],
+  thickness: PositiveLength,
+  neutral: Neutral,
+  first: Taper?,
+  second: Taper?,
+) -> Axis {
+  full = F64(thickness)
+  share = F64(neutral) / F64(million)
+
+  var plain = face.reversed()
+  var stretches = follow_taper(edit plain, first, full, share)
+  plain.reverse()
+  from_second_tip = follow_taper(edit plain, second, full, share)
+
+  for arc in plain {
+    stretches.push(Stretch { arc, start_thickness: full, end_thickness: full })
+  }
+
+  for stretch in reverse from_second_tip { stretches.push(stretch.reversed()) }
+  Axis { plain_length: plain.sum(arc => arc.length_at(share * full)), stretches }
+}
+
+// Removes what a taper covers from the end of `arcs`, and returns it in order from the tip.
+//
+// Let s be the distance along the axis, and u the share of an arc that's been passed. The axis
+// moves away from the face by `slope` for each unit of s, so by Pythagoras
+//
+//   ds/du = (length + turn * offset(s)) / sqrt(1 - slope^2)
+//
+// The offset is linear in s, so s grows exponentially in u, and each arc is integrated exactly.
+fn follow_taper(edit arcs: List<Arc>, end: Taper?, full: F64, share: F64) -> List<Stretch> {
+  taper = end else return []
+  length = F64(taper.length)
+  tip = F64(taper.tip_thickness)
+  slope = share * (full - tip) / length
+  if slope >= 1.0 { fail TaperProblem.too_steep(taper) }
+  cosine = (1.0 - slope * slope).sqrt()
+
+  var stretches = List<Stretch>(), covered = 0.0, thickness = tip
+  while arcs.pop() is some(arc) {
+    speed = arc.length_at(share * thickness) / cosine
+    rate = arc.turn.abs() * slope / cosine
+    whole_arc = distance_grown(speed, rate)
+    if covered + whole_arc >= length {
+      used = share_to_grow(speed, rate, length - covered)
+      stretches.push(Stretch {
+        arc: arc.part(used),
+        start_thickness: thickness,
+        end_thickness: full,
+      })
+
+      if used < 1.0 { arcs.push(arc.part(1.0 - used)) }
+      return stretches
+    }
+
+    covered += whole_arc
+    end_thickness = tip + (full - tip) * covered / length
+    stretches.push(Stretch { arc, start_thickness: thickness, end_thickness })
+    thickness = end_thickness
+  }
+
+  fail TaperProblem.too_long
+}
+
+// Returns s at u = 1, where s starts at 0 and ds/du = speed + rate * s.
+fn distance_grown(speed: F64, rate: F64) -> F64 {
+  if rate == 0.0 or speed == 0.0 { speed } else { speed * rate.expm1() / rate }
+}
+
+// Returns the u at which that s reaches `distance`.
+fn share_to_grow(speed: F64, rate: F64, distance: F64) -> F64 {
+  if rate == 0.0 { distance / speed } else { (distance * rate / speed).log1p() / rate }
+}
