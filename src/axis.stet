@@ -4,6 +4,7 @@
 // that face, by a fixed share of the bar's thickness at each place. Lengths are in nanometres, and
 // angles in radians.
 import ./bar { Taper }
+import ./refusal { Refusal }
 import ./units { PositiveLength, million }
 
 // Where the neutral axis is, in millionths of the thickness from the inside of the bend.
@@ -20,8 +21,6 @@ pub data Stretch { arc: Arc, start_thickness: F64, end_thickness: F64 }
 
 // `plain_length` is the length of the axis outside the tapers. `stretches` go from tip to tip.
 pub data Axis { plain_length: F64, stretches: List<Stretch> }
-
-pub type TaperProblem = too_steep(Taper) | too_long
 
 fn Arc.part(self, share: F64) -> Arc { Arc { length: @length * share, turn: @turn * share } }
 
@@ -70,7 +69,7 @@ fn follow_taper(edit arcs: List<Arc>, end: Taper?, full: F64, share: F64) -> Lis
   length = F64(taper.length)
   tip = F64(taper.tip_thickness)
   slope = share * (full - tip) / length
-  if slope >= 1.0 { fail TaperProblem.too_steep(taper) }
+  if slope >= 1.0 { fail Refusal.taper_too_steep(taper) }
   cosine = (1.0 - slope * slope).sqrt()
 
   var stretches = List<Stretch>(), covered = 0.0, thickness = tip
@@ -96,7 +95,7 @@ fn follow_taper(edit arcs: List<Arc>, end: Taper?, full: F64, share: F64) -> Lis
     thickness = end_thickness
   }
 
-  fail TaperProblem.too_long
+  fail Refusal.tapers_too_long
 }
 
 // Returns s at u = 1, where s starts at 0 and ds/du = speed + rate * s.

@@ -50,7 +50,9 @@ test "the stretches go from the first tip to the second" {
 
 test "tapers that don't fit, or that the axis can't follow, are refused" {
   long = taper_to(0, 2000)
-  expect measure([half_circle], 200, mid_thickness, long, long) fails :too_long
-  expect measure([half_circle], 200, mid_thickness, taper_to(0, 4000), none) fails :too_long
-  expect measure([half_circle], 200, mid_thickness, taper_to(0, 100), none) fails :too_steep(_)
+  expect measure([half_circle], 200, mid_thickness, long, long) fails :tapers_too_long
+  expect measure([half_circle], 200, mid_thickness, taper_to(0, 4000), none) fails :tapers_too_long
+  expect measure([half_circle], 200, mid_thickness, taper_to(0, 100), none) fails :taper_too_steep(
+    _
+  )
 }

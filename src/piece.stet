@@ -1,0 +1,52 @@
+// One piece of work: whether it can be made, and from what blank.
+import ./axis { Neutral }
+import ./bar { Bar, Taper }
+import ./blank { Blank, Forging, Waste }
+import ./collar { Collar }
+import ./refusal { Refusal }
+import ./units { Length, Unit }
+
+pub type Shape = collar(Collar)
+
+pub data Piece {
+  bar: Bar,
+  shape: Shape,
+  first_taper: Taper? = none,
+  second_taper: Taper? = none,
+  neutral: Neutral = axis.mid_thickness,
+  waste: Waste = Waste {},
+}
+
+pub data Plan { forging: Forging, blank: Blank }
+
+pub fn Piece.plan(self, unit: Unit) -> Plan {
+  // The blank is for this piece's own bar, tapers and waste. It's enough, and hardly more.
+  claim if succeeds {
+    result.forging.bar == @bar
+      and result.forging.first_taper == @first_taper
+      and result.forging.second_taper == @second_taper
+  }
+
+  claim if succeeds { blank.is_enough(result.blank.cut, result.forging, @waste) }
+  claim if succeeds {
+    not blank.is_enough(result.blank.cut - unit.cut_step - 5, result.forging, @waste)
+  }
+
+  check_thins(@bar, @first_taper)
+  check_thins(@bar, @second_taper)
+  face = match @shape {
+    :collar(wrap) => wrap.face()
+  }
+
+  measured = axis.measure(face, @bar.thickness, @neutral, @first_taper, @second_taper)
+  plain =
+    measured.plain_length.ceil().to_int(0, units.max_length) else fail Refusal.too_long_to_measure
+  forging = Forging { bar: @bar, plain, first_taper: @first_taper, second_taper: @second_taper }
+  Plan { forging, blank: blank.blank_for(forging, @waste, unit.cut_step) }
+}
+
+fn check_thins(stock: Bar, end: Taper?) {
+  if end is some(taper) and stock.stock_for(taper) is none {
+    fail Refusal.taper_does_not_thin(taper)
+  }
+}

@@ -1,0 +1,33 @@
+// Why a piece can't be made.
+import ./bar { Taper }
+import ./units { Length, Unit }
+
+pub type Refusal =
+  | taper_does_not_thin(Taper)
+  | taper_too_steep(Taper)
+  | tapers_too_long
+  | corner_too_large
+  | gap_past_corners(flat: Length)
+  | gap_lets_bundle_out
+  | too_long_to_measure
+
+pub fn Refusal.reason(self, unit: Unit) -> Text {
+  match self {
+    :taper_does_not_thin(taper) => {
+      "{describe(taper, unit)} doesn't thin the bar, so it can't be drawn out from it"
+    }
+    :taper_too_steep(taper) => "{describe(taper, unit)} is too short to lose that much thickness"
+    :tapers_too_long => "the tapering is longer than the whole piece"
+    :corner_too_large => "the corner's radius is more than half of the bundle's shorter side"
+    :gap_past_corners(flat) => {
+      "the gap is wider than the {unit.show(flat)} {unit.symbol} of flat side that it's in"
+    }
+    :gap_lets_bundle_out => "the gap is as wide as the bundle, so the collar would fall off"
+    :too_long_to_measure => "it's more than a kilometre long"
+  }
+}
+
+fn describe(taper: Taper, unit: Unit) -> Text {
+  tip = "{unit.show(taper.tip_width)}x{unit.show(taper.tip_thickness)}"
+  "the taper of {unit.show(taper.length)} {unit.symbol} to {tip}"
+}
