@@ -1,0 +1,134 @@
+// One line of a job file: a keyword, and the values that follow it.
+import ./axis { Neutral }
+import ./bar { Bar, Taper }
+import ./blank { Share, Waste }
+import ./collar { Bundle }
+import ./units { Length, PositiveLength, Unit, million }
+
+pub data Line { number: Int, is_indented: Bool, keyword: Text, values: List<Text> }
+pub data Mistake { line_number: Int, message: Text }
+
+pub type Count = Int where 1 <= it <= 1_000_000
+
+// Returns none for a line with nothing on it but a comment. After the start of a line, only a # by
+// itself begins one, so that a piece can be named "Collar #2".
+pub fn Line.read(number: Int, text: Str) -> Line? {
+  var words = List<Text>()
+  for word in text.words() {
+    if word == "#" { break }
+    words.push(word)
+  }
+
+  if words.is_empty() or words[0].starts_with("#") { return none }
+  keyword = words.remove(0)
+  Line { number, is_indented: text[0].is_space(), keyword, values: words }
+}
+
+pub fn Line.mistake(self, message: Str) -> Mistake { Mistake { line_number: @number, message } }
+
+fn Line.expected(self, forms: Str) -> Mistake { @mistake("expected {forms}") }
+
+pub fn Line.unit(self) -> Unit {
+  Unit.all.first_where(unit => @values.size == 1 and @values[0] == unit.symbol)
+    else fail @expected("`units mm` or `units in`")
+}
+
+pub fn Line.count(self) -> Count {
+  if @values is [word]
+      and units.parse_whole(word) is some(number)
+      and Count.of(number) is some(count) {
+    return count
+  }
+
+  fail @expected("a count from 1 to 1000000")
+}
+
+pub fn Line.neutral(self) -> Neutral {
+  if @values is [word]
+      and units.parse_scaled(word, million) is some(share)
+      and Neutral.of(share) is some(neutral) {
+    return neutral
+  }
+
+  fail @expected("a share of the thickness between 0 and 1, as in `neutral 0.4`")
+}
+
+pub fn Line.bar(self, unit: Unit) -> Bar {
+  match @values {
+    ["square", word] => {
+      side = @positive_length(word, unit)
+      Bar { outline: :rectangular, width: side, thickness: side }
+    }
+    ["round", word] => {
+      diameter = @positive_length(word, unit)
+      Bar { outline: :round, width: diameter, thickness: diameter }
+    }
+    ["flat", word] if word.cut('x') is (width, some(thickness)) => Bar {
+      outline: :rectangular,
+      width: @positive_length(width, unit),
+      thickness: @positive_length(thickness, unit),
+    }
+    else => fail @expected("`bar square SIDE`, `bar round DIAMETER` or `bar flat WIDTHxTHICKNESS`")
+  }
+}
+
+pub fn Line.waste(self, unit: Unit) -> Waste {
+  match @values {
+    [word] if word.ends_with("%") => Waste { share: @percent(word) }
+    [word] => Waste { length: @length(word, unit) }
+    [share, "+", length] => Waste { share: @percent(share), length: @length(length, unit) }
+    else => fail @expected("`waste LENGTH`, `waste PERCENT%` or `waste PERCENT% + LENGTH`")
+  }
+}
+
+// Returns none for `taper none`.
+pub fn Line.taper(self, unit: Unit, stock: Bar) -> Taper? {
+  if @values is ["none"] { return none }
+  [length, "to", tip] = @values
+    else fail @expected("`taper LENGTH to SIZE`, `taper LENGTH to WIDTHxTHICKNESS` or `taper none`")
+  (width, thickness) = tip.cut('x')
+  if thickness is none and stock.width != stock.thickness {
+    fail @mistake("on a flat bar, give the tip as WIDTHxTHICKNESS")
+  }
+
+  Taper {
+    length: @positive_length(length, unit),
+    tip_width: @length(width, unit),
+    tip_thickness: @length(thickness else width, unit),
+  }
+}
+
+pub fn Line.bundle(self, unit: Unit) -> Bundle {
+  forms = "`around WIDTHxHEIGHT`, `around WIDTHxHEIGHT corner RADIUS` or `around round DIAMETER`"
+  (sides, corner) = match @values {
+    ["round", diameter] => return :circle(@positive_length(diameter, unit))
+    [sides] => (sides, 0)
+    [sides, "corner", radius] => (sides, @length(radius, unit))
+    else => fail @expected(forms)
+  }
+
+  (width, some(height)) = sides.cut('x') else fail @expected(forms)
+  :rectangle(@positive_length(width, unit), @positive_length(height, unit), corner)
+}
+
+pub fn Line.only_length(self, unit: Unit) -> Length {
+  [word] = @values else fail @expected("`{@keyword} LENGTH`")
+  @length(word, unit)
+}
+
+fn Line.length(self, word: Str, unit: Unit) -> Length {
+  unit.parse(word)
+    else fail @expected("a length such as 12, 0.75 or 1-1/2, of at most a kilometre, not `{word}`")
+}
+
+fn Line.positive_length(self, word: Str, unit: Unit) -> PositiveLength {
+  PositiveLength.of(@length(word, unit)) else fail @expected("a length above zero, not `{word}`")
+}
+
+fn Line.percent(self, word: Str) -> Share {
+  parse_percent(word) else fail @expected("a percentage from 0% to 100%, not `{word}`")
+}
+
+fn parse_percent(word: Str) -> Share? {
+  Share.of(try units.parse_scaled(try word.strip_suffix("%"), million / 100))
+}
