@@ -1,0 +1,177 @@
+// Reads a job file. A line at the margin either starts a piece, or is a setting for the pieces
+// below it. An indented line describes the piece above it.
+import ./axis { Neutral }
+import ./bar { Bar, Taper }
+import ./blank { Waste }
+import ./collar { Collar }
+import ./line { Count, Line, Mistake }
+import ./piece { Piece, Shape }
+import ./units { Unit }
+
+pub data Job { unit: Unit, items: List<Item> }
+pub data Item { line_number: Int, name: Text, count: Count, piece: Piece }
+
+// `keywords` are those that this kind of piece takes, besides the ones that they all do.
+table Kind | word: Str | keywords: Str {
+  collar   | "collar"  | "around gap"
+}
+
+const common_keywords = "count bar neutral waste taper"
+
+data Settings { bar: Bar? = none, neutral: Neutral = axis.mid_thickness, waste: Waste = Waste {} }
+
+// A line at the margin, and the indented lines below it.
+data Block { head: Line, lines: List<Line> = [] }
+
+pub fn parse(text: Str) -> Job {
+  var unit = Unit.millimetre, settings = Settings {}, items = List<Item>()
+
+  // A setting that reaches no piece was probably meant for the piece above it, so it's a mistake.
+  var unused = List<Line>()
+
+  for index, block in blocks(text) {
+    head = block.head
+    if Kind.all.first_where(kind => kind.word == head.keyword) is some(kind) {
+      items.push(block.item(kind, unit, settings))
+      unused.clear()
+      continue
+    }
+
+    if head.keyword == "units" {
+      if index > 0 { fail head.mistake("`units` has to come first") }
+      unit = head.unit()
+    } else if settings.apply(head, unit) {
+      if unused.first_where(setting => setting.keyword == head.keyword) is some(replaced) {
+        fail unused_setting(replaced)
+      }
+
+      unused.push(head)
+    } else {
+      fail misplaced(head)
+    }
+
+    if block.lines.first() is some(stray) { fail outside_piece(stray) }
+  }
+
+  if unused.first() is some(setting) { fail unused_setting(setting) }
+  if items.is_empty() {
+    fail Mistake { line_number: 1, message: "the job has no pieces" }
+  }
+
+  Job { unit, items }
+}
+
+fn blocks(text: Str) -> List<Block> {
+  var found = List<Block>()
+  for index, written in text.trim_prefix("\u{feff}").lines() {
+    next = Line.read(index + 1, written) else continue
+    if next.is_indented {
+      edit block = found.last() else fail outside_piece(next)
+      block.lines.push(next)
+    } else {
+      found.push(Block { head: next })
+    }
+  }
+
+  found
+}
+
+fn outside_piece(stray: Line) -> Mistake {
+  stray.mistake("this line is indented, but isn't under a piece")
+}
+
+fn unused_setting(setting: Line) -> Mistake {
+  setting.mistake(
+    "no piece below uses this `{setting.keyword}`; indent it if it's for the one above"
+  )
+}
+
+fn misplaced(head: Line) -> Mistake {
+  if Kind.all.any(kind => kind.takes(head.keyword)) {
+    return head.mistake("`{head.keyword}` has to be indented under its piece")
+  }
+
+  kinds = Kind.all.map(kind => kind.word).join(", ")
+  head.mistake("`{head.keyword}` isn't a setting (units, bar, neutral, waste) or a piece ({kinds})")
+}
+
+fn Kind.takes(self, keyword: Str) -> Bool {
+  common_keywords.words().has(keyword) or @keywords.words().has(keyword)
+}
+
+// Returns false if the line isn't a setting.
+fn Settings.apply(edit self, setting: Line, unit: Unit) -> Bool {
+  match setting.keyword {
+    "bar" => @bar = setting.bar(unit)
+    "neutral" => @neutral = setting.neutral()
+    "waste" => @waste = setting.waste(unit)
+    else => return false
+  }
+
+  true
+}
+
+fn Block.item(self, kind: Kind, unit: Unit, inherited: Settings) -> Item {
+  if @lines.first_where(each_line => not kind.takes(each_line.keyword)) is some(stray) {
+    known = "{kind.keywords} {common_keywords}".replace(" ", ", ")
+    fail stray.mistake("this {kind.word} can't have `{stray.keyword}`, only {known}")
+  }
+
+  var settings = inherited
+  for keyword in ["bar", "neutral", "waste"] {
+    if @optional(keyword) is some(setting) { _ = settings.apply(setting, unit) }
+  }
+
+  stock = settings.bar else fail @missing("bar")
+  (first_taper, second_taper) = @tapers(unit, stock)
+  Item {
+    line_number: @head.number,
+    name: ([@head.keyword] + @head.values).join(" "),
+    count: if @optional("count") is some(count) { count.count() } else { 1 },
+    piece: Piece {
+      bar: stock,
+      shape: @shape(kind, unit),
+      first_taper,
+      second_taper,
+      neutral: settings.neutral,
+      waste: settings.waste,
+    },
+  }
+}
+
+fn Block.shape(self, kind: Kind, unit: Unit) -> Shape {
+  match kind {
+    :collar => {
+      around = @optional("around") else fail @missing("around")
+      :collar(Collar { bundle: around.bundle(unit), gap: @length_or_zero("gap", unit) })
+    }
+  }
+}
+
+// A lone taper is for both ends.
+fn Block.tapers(self, unit: Unit, stock: Bar) -> (Taper?, Taper?) {
+  match @up_to(2, "taper") {
+    [first, second] => (first.taper(unit, stock), second.taper(unit, stock))
+    [only] => (only.taper(unit, stock), only.taper(unit, stock))
+    else => (none, none)
+  }
+}
+
+fn Block.length_or_zero(self, keyword: Str, unit: Unit) -> units.Length {
+  if @optional(keyword) is some(found) { found.only_length(unit) } else { 0 }
+}
+
+fn Block.optional(self, keyword: Str) -> Line? { @up_to(1, keyword).pop() }
+
+fn Block.up_to(self, most: Size, keyword: Str) -> List<Line> {
+  found = @lines.filter(each_line => each_line.keyword == keyword)
+  if found.get(most) is some(extra) {
+    fail extra.mistake("this {@head.keyword} has too many `{keyword}` lines")
+  }
+
+  found
+}
+
+fn Block.missing(self, keyword: Str) -> Mistake {
+  @head.mistake("this {@head.keyword} has no `{keyword}` line")
+}

@@ -1,0 +1,71 @@
+const mm = 1_000_000
+const band = "bar square 6\ncollar\n  around 20x10\n"
+
+test "settings reach the pieces below them, and a piece's own stay with it" {
+  parsed = parse("""
+    bar square 6
+    waste 2
+    collar Own settings
+      around 20x10
+      count 4
+      bar round 8
+      waste 5%
+      neutral 0.4
+    collar
+      around 20x10
+    bar square 10
+    collar
+      around 20x10
+    """)
+  expect parsed.items.map(item => (item.line_number, item.count)) == [(3, 4), (9, 1), (12, 1)]
+  expect parsed.items[0].name == "collar Own settings"
+
+  pieces = parsed.items.map(item => item.piece)
+  expect pieces.map(made => made.bar.width) == [8 * mm, 6 * mm, 10 * mm]
+  expect pieces.map(made => made.neutral) == [400_000, 500_000, 500_000]
+  expect pieces.map(made => (made.waste.share, made.waste.length))
+    == [(50_000, 0), (0, 2 * mm), (0, 2 * mm)]
+}
+
+test "a file from Windows reads the same" {
+  expect parse("\u{feff}" + band.replace("\n", "\r\n")) == parse(band)
+}
+
+fn taper_lengths(text: Str) -> (Int, Int) {
+  made = parse(text).items[0].piece
+  ((made.first_taper?.length else 0) / mm, (made.second_taper?.length else 0) / mm)
+}
+
+test "a collar's lone taper is for both ends" {
+  expect taper_lengths(band) == (0, 0)
+  expect taper_lengths(band + "  taper 9 to 0") == (9, 9)
+  expect taper_lengths(band + "  taper 9 to 0\n  taper 7 to 0") == (9, 7)
+  expect taper_lengths(band + "  taper none\n  taper 7 to 0") == (0, 7)
+}
+
+fn mistake_in(text: Str) -> Text {
+  _ = parse(text) catch mistake { return "{mistake.line_number}: {mistake.message}" }
+  "no mistake"
+}
+
+test "no line is ignored" {
+  unused = "no piece below uses this `waste`; indent it if it's for the one above"
+  expect mistake_in(band + "waste 3") == "4: {unused}"
+  expect mistake_in("waste 3\nwaste 5%\n" + band) == "1: {unused}"
+  expect mistake_in(band + "gap 1") == "4: `gap` has to be indented under its piece"
+  expect mistake_in(band + "  around 9x9") == "4: this collar has too many `around` lines"
+  expect mistake_in(band + "  taper none\n".repeat(3))
+    == "6: this collar has too many `taper` lines"
+  expect mistake_in(band + "  gpa 1")
+    == "4: this collar can't have `gpa`, only around, gap, count, bar, neutral, waste, taper"
+  expect mistake_in(band + "units in") == "4: `units` has to come first"
+  expect mistake_in(" gap 1") == "1: this line is indented, but isn't under a piece"
+  expect mistake_in("waste 1\n gap 1") == "2: this line is indented, but isn't under a piece"
+  expect mistake_in("hook").starts_with("1: `hook` isn't a setting")
+}
+
+test "what's missing is named" {
+  expect mistake_in("# nothing\n") == "1: the job has no pieces"
+  expect mistake_in("collar\n  around 20x10") == "1: this collar has no `bar` line"
+  expect mistake_in("bar round 6\ncollar") == "2: this collar has no `around` line"
+}
