@@ -6,14 +6,17 @@ import ./blank { Waste }
 import ./collar { Collar }
 import ./line { Count, Line, Mistake }
 import ./piece { Piece, Shape }
+import ./scroll { Scroll }
 import ./units { Unit }
 
 pub data Job { unit: Unit, items: List<Item> }
 pub data Item { line_number: Int, name: Text, count: Count, piece: Piece }
 
-// `keywords` are those that this kind of piece takes, besides the ones that they all do.
-table Kind | word: Str | keywords: Str {
-  collar   | "collar"  | "around gap"
+// `keywords` are those that this kind of piece takes, besides the ones that they all do. If its
+// ends are alike, a lone taper is for both.
+table Kind | word: Str | keywords: Str     | has_like_ends: Bool {
+  scroll   | "scroll"  | "spiral straight" | false
+  collar   | "collar"  | "around gap"      | true
 }
 
 const common_keywords = "count bar neutral waste taper"
@@ -123,7 +126,7 @@ fn Block.item(self, kind: Kind, unit: Unit, inherited: Settings) -> Item {
   }
 
   stock = settings.bar else fail @missing("bar")
-  (first_taper, second_taper) = @tapers(unit, stock)
+  (first_taper, second_taper) = @tapers(kind, unit, stock)
   Item {
     line_number: @head.number,
     name: ([@head.keyword] + @head.values).join(" "),
@@ -141,6 +144,10 @@ fn Block.item(self, kind: Kind, unit: Unit, inherited: Settings) -> Item {
 
 fn Block.shape(self, kind: Kind, unit: Unit) -> Shape {
   match kind {
+    :scroll => {
+      spiral = @optional("spiral") else fail @missing("spiral")
+      :scroll(Scroll { spiral: spiral.spiral(unit), straight: @length_or_zero("straight", unit) })
+    }
     :collar => {
       around = @optional("around") else fail @missing("around")
       :collar(Collar { bundle: around.bundle(unit), gap: @length_or_zero("gap", unit) })
@@ -148,11 +155,13 @@ fn Block.shape(self, kind: Kind, unit: Unit) -> Shape {
   }
 }
 
-// A lone taper is for both ends.
-fn Block.tapers(self, unit: Unit, stock: Bar) -> (Taper?, Taper?) {
+fn Block.tapers(self, kind: Kind, unit: Unit, stock: Bar) -> (Taper?, Taper?) {
   match @up_to(2, "taper") {
     [first, second] => (first.taper(unit, stock), second.taper(unit, stock))
-    [only] => (only.taper(unit, stock), only.taper(unit, stock))
+    [only] => {
+      taper = only.taper(unit, stock)
+      (taper, if kind.has_like_ends { taper } else { none })
+    }
     else => (none, none)
   }
 }

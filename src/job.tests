@@ -69,3 +69,9 @@ test "what's missing is named" {
   expect mistake_in("collar\n  around 20x10") == "1: this collar has no `bar` line"
   expect mistake_in("bar round 6\ncollar") == "2: this collar has no `around` line"
 }
+
+test "a scroll's lone taper is for its tip" {
+  curl = "bar square 6\nscroll\n  spiral log from 8 to 45 turns 1\n  taper 9 to 0\n"
+  expect taper_lengths(curl) == (9, 0)
+  expect taper_lengths(curl + "  taper 7 to 0") == (9, 7)
+}

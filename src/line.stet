@@ -3,6 +3,7 @@ import ./axis { Neutral }
 import ./bar { Bar, Taper }
 import ./blank { Share, Waste }
 import ./collar { Bundle }
+import ./scroll { Growth, Spiral, Turns }
 import ./units { Length, PositiveLength, Unit, million }
 
 pub data Line { number: Int, is_indented: Bool, keyword: Text, values: List<Text> }
@@ -98,6 +99,17 @@ pub fn Line.taper(self, unit: Unit, stock: Bar) -> Taper? {
   }
 }
 
+pub fn Line.spiral(self, unit: Unit) -> Spiral {
+  form = "`spiral log from RADIUS to RADIUS turns NUMBER`, or `archimedean` in place of `log`"
+  [word, "from", eye, "to", outer, "turns", turns] = @values else fail @expected(form)
+  Spiral {
+    growth: Growth.all.first_where(growth => growth.word == word) else fail @expected(form),
+    eye: @positive_length(eye, unit),
+    outer: @positive_length(outer, unit),
+    turns: @turns(turns),
+  }
+}
+
 pub fn Line.bundle(self, unit: Unit) -> Bundle {
   forms = "`around WIDTHxHEIGHT`, `around WIDTHxHEIGHT corner RADIUS` or `around round DIAMETER`"
   (sides, corner) = match @values {
@@ -123,6 +135,14 @@ fn Line.length(self, word: Str, unit: Unit) -> Length {
 
 fn Line.positive_length(self, word: Str, unit: Unit) -> PositiveLength {
   PositiveLength.of(@length(word, unit)) else fail @expected("a length above zero, not `{word}`")
+}
+
+fn Line.turns(self, word: Str) -> Turns {
+  if units.parse_scaled(word, million) is some(number) and Turns.of(number) is some(turns) {
+    return turns
+  }
+
+  fail @expected("a number of turns above 0 and up to 1000, not `{word}`")
 }
 
 fn Line.percent(self, word: Str) -> Share {

@@ -53,3 +53,16 @@ test "units, counts and the neutral axis are checked as they're read" {
   expect given("neutral 1/3").neutral() == 333_333
   expect given(each("neutral 0", "neutral 1", "neutral 40")).neutral() fails Mistake { .. }
 }
+
+test "a spiral has a kind, two radii and its turns" {
+  expect given("spiral log from 8 to 45 turns 1-1/2").spiral(:millimetre)
+    == Spiral { growth: :logarithmic, eye: 8 * mm, outer: 45 * mm, turns: 1_500_000 }
+  wrong = each(
+    "spiral log 8 45 1.5",
+    "spiral golden from 8 to 45 turns 1",
+    "spiral log from 0 to 45 turns 1",
+    "spiral log from 8 to 45 turns 0",
+    "spiral log from 8 to 45 turns 1000.5",
+  )
+  expect given(wrong).spiral(:millimetre) fails Mistake { .. }
+}

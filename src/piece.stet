@@ -4,9 +4,10 @@ import ./bar { Bar, Taper }
 import ./blank { Blank, Forging, Waste }
 import ./collar { Collar }
 import ./refusal { Refusal }
+import ./scroll { Scroll }
 import ./units { Length, Unit }
 
-pub type Shape = collar(Collar)
+pub type Shape = scroll(Scroll) | collar(Collar)
 
 pub data Piece {
   bar: Bar,
@@ -35,12 +36,17 @@ pub fn Piece.plan(self, unit: Unit) -> Plan {
   check_thins(@bar, @first_taper)
   check_thins(@bar, @second_taper)
   face = match @shape {
+    :scroll(coil) => coil.face()
     :collar(wrap) => wrap.face()
   }
 
   measured = axis.measure(face, @bar.thickness, @neutral, @first_taper, @second_taper)
   plain =
     measured.plain_length.ceil().to_int(0, units.max_length) else fail Refusal.too_long_to_measure
+
+  // A collar's face is convex and goes round no more than once, so it can't meet itself.
+  if @shape is :scroll(_) { scroll.check_clearance(measured.stretches) }
+
   forging = Forging { bar: @bar, plain, first_taper: @first_taper, second_taper: @second_taper }
   Plan { forging, blank: blank.blank_for(forging, @waste, unit.cut_step) }
 }

@@ -6,6 +6,9 @@ pub type Refusal =
   | taper_does_not_thin(Taper)
   | taper_too_steep(Taper)
   | tapers_too_long
+  | spiral_does_not_open
+  | coils_meet
+  | coil_meets_straight
   | corner_too_large
   | gap_past_corners(flat: Length)
   | gap_lets_bundle_out
@@ -18,6 +21,10 @@ pub fn Refusal.reason(self, unit: Unit) -> Text {
     }
     :taper_too_steep(taper) => "{describe(taper, unit)} is too short to lose that much thickness"
     :tapers_too_long => "the tapering is longer than the whole piece"
+    :spiral_does_not_open => "the spiral's outer radius isn't larger than its radius at the tip"
+    :coils_meet =>
+      "its coils run into each other; try fewer turns, a larger scroll or a thinner end"
+    :coil_meets_straight => "its coil runs into its straight; try a larger scroll or a thinner end"
     :corner_too_large => "the corner's radius is more than half of the bundle's shorter side"
     :gap_past_corners(flat) => {
       "the gap is wider than the {unit.show(flat)} {unit.symbol} of flat side that it's in"

@@ -1,0 +1,82 @@
+// The inside face of a scroll, which lies on the jig, and whether a bar fits along it.
+import math { tau }
+import ./axis { Arc, Stretch }
+import ./overlap
+import ./refusal { Refusal }
+import ./units { Length, PositiveLength, million }
+
+// With each turn, a logarithmic spiral's radius grows by the same factor, and an Archimedean one's
+// by the same distance.
+pub table Growth | word: Str {
+  logarithmic    | "log"
+  archimedean    | "archimedean"
+}
+
+// This is in millionths of a turn. Its limit bounds the memory that one scroll takes.
+pub type Turns = Int where 1 <= it <= 1000 * million
+
+// The radii are from the spiral's centre to the inside face, at the tip and where the spiral ends.
+pub data Spiral { growth: Growth, eye: PositiveLength, outer: PositiveLength, turns: Turns }
+
+// The straight leaves the spiral's outer end at a tangent.
+pub data Scroll { spiral: Spiral, straight: Length = 0 }
+
+// With arcs of half a degree, a chord strays from its arc by under 1/100,000 of the radius.
+const arcs_per_turn = 720
+
+// Returns the face, starting from the tip.
+pub fn Scroll.face(self) -> List<Arc> {
+  @spiral.arcs() + [Arc { length: F64(@straight), turn: 0.0 }]
+}
+
+// Fails if the bar, laid along a scroll's face, would run into itself.
+pub fn check_clearance(stretches: [Stretch]) {
+  found = overlap.find(stretches) else return
+  if stretches[found.second].arc.turn == 0.0 { fail Refusal.coil_meets_straight }
+  fail Refusal.coils_meet
+}
+
+fn Spiral.arcs(self) -> List<Arc> {
+  if @outer <= @eye { fail Refusal.spiral_does_not_open }
+
+  // A part of a turn may grow as much as many turns do, so it gets a whole turn's arcs.
+  count = max(arcs_per_turn, (@turns * arcs_per_turn).ceil_div(million))
+  step = @sweep() / F64(count)
+  List.filled_by(count, index => {
+    start = @at(F64(index) / F64(count))
+    middle = @at((F64(index) + 0.5) / F64(count))
+    end = @at(F64(index + 1) / F64(count))
+
+    // The length is by Simpson's rule, and the turn is exact.
+    Arc {
+      length: step * (start.speed() + 4.0 * middle.speed() + end.speed()) / 6.0,
+      turn: step + (end.slant() - start.slant()),
+    }
+  })
+}
+
+fn Spiral.sweep(self) -> F64 { tau * F64(@turns) / F64(million) }
+
+// A place on a spiral: its radius, and how much that grows for each radian.
+data Polar { radius: F64, rise: F64 }
+
+// `progress` goes from 0 at the tip to 1 at the outer end.
+fn Spiral.at(self, progress: F64) -> Polar {
+  match @growth {
+    :logarithmic => {
+      exponent = (F64(@outer) / F64(@eye)).ln()
+      radius = F64(@eye) * (exponent * progress).exp()
+      Polar { radius, rise: radius * exponent / @sweep() }
+    }
+    :archimedean => {
+      widening = F64(@outer - @eye)
+      Polar { radius: F64(@eye) + widening * progress, rise: widening / @sweep() }
+    }
+  }
+}
+
+// The length of face for each radian.
+fn Polar.speed(self) -> F64 { @radius.hypot(@rise) }
+
+// The angle from the radius to the tangent.
+fn Polar.slant(self) -> F64 { @radius.atan2(@rise) }

@@ -1,0 +1,65 @@
+import ./bar { Bar, Taper }
+import ./piece { Piece }
+
+const mm = 1_000_000
+const flat = Bar { outline: :rectangular, width: 20 * mm, thickness: 6 * mm }
+
+fn spiral_mm(growth: Growth, eye: F64, outer: F64, turns: F64) -> Spiral {
+  Spiral { growth, eye: millionths(eye), outer: millionths(outer), turns: millionths(turns) }
+}
+
+fn millionths(number: F64) -> Int { (number * 1e6).round().to_int() else panic("it's small") }
+
+fn finished_mm(shape: Scroll, taper: Taper? = none) -> F64 {
+  plan = Piece { bar: flat, shape: :scroll(shape), first_taper: taper }.plan(:millimetre)
+  F64(plan.forging.length()) / F64(mm)
+}
+
+test "a logarithmic scroll has the textbook length" {
+  turns = each(0.1, 1.5)
+  growth = (80.0 / 10.0).ln() / (turns * tau)
+  face = 70.0 * (1.0 + growth * growth).sqrt() / growth
+  shape = Scroll { spiral: spiral_mm(:logarithmic, 10.0, 80.0, turns), straight: 100 * mm }
+  expect finished_mm(shape).is_near(face + 3.0 * turns * tau + 100.0, 1e-5)
+}
+
+test "an Archimedean scroll has the textbook length" {
+  // With r = rise * angle, the spiral goes from half a turn to three and a half.
+  rise = 20.0 / tau
+  (start, end) = (0.5 * tau, 3.5 * tau)
+  face = rise * (archimedean_length(end) - archimedean_length(start))
+  turn = end + end.atan() - start - start.atan()
+  shape = Scroll { spiral: spiral_mm(:archimedean, 10.0, 70.0, 3.0) }
+  expect finished_mm(shape).is_near(face + 3.0 * turn, 1e-5)
+}
+
+fn archimedean_length(angle: F64) -> F64 {
+  (angle * (1.0 + angle * angle).sqrt() + angle.asinh()) / 2.0
+}
+
+test "coils need the bar's thickness between them" {
+  expect finished_mm(Scroll { spiral: spiral_mm(:archimedean, 20.0, 38.1, 3.0) }) succeeds
+  expect finished_mm(Scroll { spiral: spiral_mm(:archimedean, 20.0, 37.9, 3.0) }) fails :coils_meet
+}
+
+test "a taper lets an eye be tighter than the plain bar could" {
+  tight = Scroll { spiral: spiral_mm(:logarithmic, 3.0, 30.0, 3.0) }
+  expect finished_mm(tight) fails :coils_meet
+  expect finished_mm(tight, Taper {
+    length: 80 * mm,
+    tip_width: 20 * mm,
+    tip_thickness: mm,
+  }) succeeds
+}
+
+test "less than a turn can still run into the straight" {
+  ring = spiral_mm(:archimedean, 20.0, 21.0, 0.98)
+  expect finished_mm(Scroll { spiral: ring }) succeeds
+  expect finished_mm(Scroll { spiral: ring, straight: 50 * mm }) fails :coil_meets_straight
+}
+
+test "a spiral has to open outward" {
+  expect finished_mm(Scroll {
+    spiral: spiral_mm(each(Growth.all), 20.0, each(20.0, 10.0), 0.5),
+  }) fails :spiral_does_not_open
+}
