@@ -14,9 +14,11 @@ pub data Item { line_number: Int, name: Text, count: Count, piece: Piece }
 
 // `keywords` are those that this kind of piece takes, besides the ones that they all do. If its
 // ends are alike, a lone taper is for both.
-table Kind | word: Str | keywords: Str     | has_like_ends: Bool {
-  scroll   | "scroll"  | "spiral straight" | false
-  collar   | "collar"  | "around gap"      | true
+table Kind | word: Str  | keywords: Str     | has_like_ends: Bool {
+  scroll   | "scroll"   | "spiral straight" | false
+  c_scroll | "c-scroll" | "spiral straight" | true
+  s_scroll | "s-scroll" | "spiral straight" | true
+  collar   | "collar"   | "around gap"      | true
 }
 
 const common_keywords = "count bar neutral waste taper"
@@ -147,6 +149,16 @@ fn Block.shape(self, kind: Kind, unit: Unit) -> Shape {
     :scroll => {
       spiral = @optional("spiral") else fail @missing("spiral")
       :scroll(Scroll { spiral: spiral.spiral(unit), straight: @length_or_zero("straight", unit) })
+    }
+    :c_scroll | :s_scroll => {
+      spirals = @up_to(2, "spiral").map(written => written.spiral(unit))
+      spiral = spirals.first() else fail @missing("spiral")
+      far = spirals.get(1) else spiral
+      :scroll(Scroll {
+        spiral,
+        straight: @length_or_zero("straight", unit),
+        far_end: if kind is :c_scroll { :c_spiral(far) } else { :s_spiral(far) },
+      })
     }
     :collar => {
       around = @optional("around") else fail @missing("around")

@@ -1,3 +1,5 @@
+import ./scroll
+
 const mm = 1_000_000
 const band = "bar square 6\ncollar\n  around 20x10\n"
 
@@ -74,4 +76,18 @@ test "a scroll's lone taper is for its tip" {
   curl = "bar square 6\nscroll\n  spiral log from 8 to 45 turns 1\n  taper 9 to 0\n"
   expect taper_lengths(curl) == (9, 0)
   expect taper_lengths(curl + "  taper 7 to 0") == (9, 7)
+}
+
+test "a double scroll's lone spiral and taper are for both ends" {
+  spiral = scroll.Spiral { growth: :logarithmic, eye: 8 * mm, outer: 45 * mm, turns: 1_000_000 }
+  lines = "  bar square 6\n  spiral log from 8 to 45 turns 1\n  taper 9 to 0\n"
+  expect taper_lengths("c-scroll\n" + lines) == (9, 9)
+  expect taper_lengths("s-scroll\n" + lines) == (9, 9)
+  expect parse("c-scroll\n" + lines).items[0].piece.shape
+    == :scroll(Scroll { spiral, far_end: :c_spiral(spiral) })
+
+  two_spirals = lines + "  spiral log from 8 to 30 turns 1"
+  expect parse("s-scroll\n" + two_spirals).items[0].piece.shape
+    == :scroll(Scroll { spiral, far_end: :s_spiral(scroll.Spiral { ..spiral, outer: 30 * mm }) })
+  expect mistake_in("scroll\n" + two_spirals) == "5: this scroll has too many `spiral` lines"
 }

@@ -9,6 +9,7 @@ pub type Refusal =
   | spiral_does_not_open
   | coils_meet
   | coil_meets_straight
+  | spirals_meet
   | corner_too_large
   | gap_past_corners(flat: Length)
   | gap_lets_bundle_out
@@ -25,6 +26,7 @@ pub fn Refusal.reason(self, unit: Unit) -> Text {
     :coils_meet =>
       "its coils run into each other; try fewer turns, a larger scroll or a thinner end"
     :coil_meets_straight => "its coil runs into its straight; try a larger scroll or a thinner end"
+    :spirals_meet => "its two ends run into each other; try a longer straight"
     :corner_too_large => "the corner's radius is more than half of the bundle's shorter side"
     :gap_past_corners(flat) => {
       "the gap is wider than the {unit.show(flat)} {unit.symbol} of flat side that it's in"

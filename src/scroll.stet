@@ -18,22 +18,38 @@ pub type Turns = Int where 1 <= it <= 1000 * million
 // The radii are from the spiral's centre to the inside face, at the tip and where the spiral ends.
 pub data Spiral { growth: Growth, eye: PositiveLength, outer: PositiveLength, turns: Turns }
 
-// The straight leaves the spiral's outer end at a tangent.
-pub data Scroll { spiral: Spiral, straight: Length = 0 }
+// A C scroll's second spiral curls to the same side of the bar as its first, and an S scroll's to
+// the other side.
+pub type FarEnd = tail | c_spiral(Spiral) | s_spiral(Spiral)
+
+// The straight meets each spiral's outer end at a tangent.
+pub data Scroll { spiral: Spiral, straight: Length = 0, far_end: FarEnd = :tail }
 
 // With arcs of half a degree, a chord strays from its arc by under 1/100,000 of the radius.
 const arcs_per_turn = 720
 
-// Returns the face, starting from the tip.
+// Returns the face, starting from the first spiral's tip. Its one straight arc is there even if
+// it has no length, and so always parts the two spirals.
 pub fn Scroll.face(self) -> List<Arc> {
-  @spiral.arcs() + [Arc { length: F64(@straight), turn: 0.0 }]
+  near = @spiral.arcs() + [Arc { length: F64(@straight), turn: 0.0 }]
+  match @far_end {
+    :tail => near
+    :c_spiral(far) => near + far.arcs().reversed()
+    :s_spiral(far) => near + far.arcs().reversed().map(arc => Arc { ..arc, turn: -arc.turn })
+  }
 }
 
 // Fails if the bar, laid along a scroll's face, would run into itself.
 pub fn check_clearance(stretches: [Stretch]) {
+  // Coils that are too tight often reach the straight as well, so each spiral is tried alone first.
+  for spiral in stretches.split_where(stretch => stretch.arc.turn == 0.0) {
+    if overlap.find(spiral) is not none { fail Refusal.coils_meet }
+  }
+
   found = overlap.find(stretches) else return
-  if stretches[found.second].arc.turn == 0.0 { fail Refusal.coil_meets_straight }
-  fail Refusal.coils_meet
+  met = [stretches[found.first].arc, stretches[found.second].arc]
+  if met.any(arc => arc.turn == 0.0 and arc.length > 0.0) { fail Refusal.coil_meets_straight }
+  fail Refusal.spirals_meet
 }
 
 fn Spiral.arcs(self) -> List<Arc> {

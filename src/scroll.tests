@@ -63,3 +63,37 @@ test "a spiral has to open outward" {
     spiral: spiral_mm(each(Growth.all), 20.0, each(20.0, 10.0), 0.5),
   }) fails :spiral_does_not_open
 }
+
+test "a double scroll is as long as its two spirals and its straight" {
+  large = spiral_mm(:logarithmic, 10.0, 60.0, 1.5)
+  small = spiral_mm(:archimedean, 8.0, 30.0, 1.25)
+  parts = finished_mm(Scroll { spiral: large }) + 150.0 + finished_mm(Scroll { spiral: small })
+  far_end = each(FarEnd.c_spiral(small), FarEnd.s_spiral(small))
+  expect finished_mm(Scroll { spiral: large, straight: 150 * mm, far_end }).is_near(parts, 1e-5)
+}
+
+test "a C scroll's ends need room, where an S scroll's pass on opposite sides" {
+  // Each end is nearly three quarters of a circle of radius 20, so it reaches 26 along the
+  // straight.
+  curl = spiral_mm(:archimedean, 20.0, 20.001, 0.76)
+  expect finished_mm(Scroll {
+    spiral: curl,
+    straight: 52_100_000,
+    far_end: :c_spiral(curl),
+  }) succeeds
+
+  expect finished_mm(Scroll {
+    spiral: curl,
+    straight: 51_900_000,
+    far_end: :c_spiral(curl),
+  }) fails :spirals_meet
+
+  expect finished_mm(Scroll { spiral: curl, far_end: :s_spiral(curl) }) succeeds
+}
+
+test "the second spiral is checked as the first is" {
+  open = spiral_mm(:logarithmic, 10.0, 60.0, 1.5)
+  tight = spiral_mm(:archimedean, 20.0, 37.9, 3.0)
+  far_end = each(FarEnd.c_spiral(tight), FarEnd.s_spiral(tight))
+  expect finished_mm(Scroll { spiral: open, straight: 200 * mm, far_end }) fails :coils_meet
+}
