@@ -1,3 +1,4 @@
+import arrays
 import math { pi }
 
 const mm = 1_000_000
@@ -44,4 +45,66 @@ test "collars that can't be made are refused" {
     ..collar_around(:circle(20 * mm)),
     second_taper: swelling,
   }) fails :taper_does_not_thin(_)
+}
+
+// Each size is tiny, ordinary or as large as it can be.
+table Scale  | length: units.PositiveLength {
+  nanometre  | 1
+  micrometre | 1000
+  small      | 3 * mm
+  large      | 200 * mm
+  kilometre  | units.max_length
+}
+
+data Extremes {
+  sizes: [Scale; 8],
+  growth: scroll.Growth,
+  turns: SomeTurns,
+  neutral: Neutral,
+  is_pointed: Bool,
+  form: Form,
+}
+
+type SomeTurns = Int where 1 <= it <= 3 * units.million
+type Form = single | c | s | rectangle | circle
+
+test "pieces of extreme sizes are planned or refused" (extremes: Extremes) {
+  [width, thickness, taper_length, tip, a, b, c, d] =
+    arrays.map(extremes.sizes, size => size.length)
+  spiral = scroll.Spiral {
+    growth: extremes.growth,
+    eye: min(a, b),
+    outer: max(a, b),
+    turns: extremes.turns,
+  }
+
+  shape: Shape = match extremes.form {
+    :single => :scroll(Scroll { spiral, straight: c })
+    :c => :scroll(Scroll { spiral, straight: c, far_end: :c_spiral(spiral) })
+    :s => :scroll(Scroll { spiral, straight: c, far_end: :s_spiral(spiral) })
+    :rectangle => :collar(Collar { bundle: :rectangle(a, b, c - 1), gap: d - 1 })
+    :circle => :collar(Collar { bundle: :circle(a), gap: d - 1 })
+  }
+
+  taper = Taper {
+    length: taper_length,
+    tip_width: 0,
+    tip_thickness: if extremes.is_pointed { 0 } else { tip },
+  }
+
+  made = Piece {
+    bar: Bar { outline: :round, width, thickness },
+    shape,
+    first_taper: taper,
+    neutral: extremes.neutral,
+  }
+
+  plan = made.plan(:inch) catch e {
+    // A calculation that went wrong mustn't pass for a long piece.
+    if e is :too_long_to_measure { expect extremes.sizes.has(:kilometre) }
+    return
+  }
+
+  expect plan.forging.length() >= taper_length
+  expect plan.blank.cut > 0
 }
