@@ -7,7 +7,7 @@ import system
 import ./cut_list
 import ./job
 
-// Works out how much bar to cut for tapered scrolls and collars.
+// Works out how much bar to cut for tapered scrolls and collars. README.md describes the job file.
 data Options {
   file: cli.FileOrDash?,  // the job; standard input if there's none
 }

@@ -106,3 +106,35 @@ test "a reader that goes away ends the tool with 141" with scenarios {
     expect process.wait_for_exit(1m) == 141
   })
 }
+
+const gate_job: [u8] = embed "../examples/gate.job"
+const gate_list: [u8] = embed "../examples/gate.txt"
+
+test "the example gate has every kind of piece" with scenarios {
+  with_tool(() => {
+    scenarios.write_file("gate.job", gate_job)
+    expect run_command("gate.job") == CommandResult { stdout: gate_list.utf8_lossy() }
+  })
+}
+
+// The lines of each piece are parted by semicolons.
+table Impossible | lines: Str                                         | reason: Str {
+  coils          | "scroll; spiral archimedean from 10 to 20 turns 3" | "its coils run into each other"
+  straight       | "scroll; spiral log from 20 to 21 turns 0.98; straight 50" | "its coil runs into its straight"
+  ends           | "c-scroll; spiral log from 8 to 40 turns 1.5; straight 20" | "its two ends run into each other"
+  closing        | "scroll; spiral log from 40 to 8 turns 1"          | "the spiral's outer radius isn't larger"
+  long_taper     | "collar; around 10x10; taper 40 to 0"              | "the tapering is longer than the whole piece"
+  steep_taper    | "collar; around 10x10; taper 3 to 0"               | "the taper of 3 mm to 0x0 is too short"
+  corner         | "collar; around 10x10 corner 6"                    | "the corner's radius is more than half"
+  open           | "collar; around round 10; gap 10"                  | "the gap is as wide as the bundle"
+  endless        | "collar; around round 1000000"                     | "it's more than a kilometre long"
+}
+
+test "each refusal gives its own reason" with scenarios {
+  piece = each(Impossible.all)
+  with_tool(() => {
+    answer = run_command("", input: "bar square 6\n" + piece.lines.replace(";", "\n"))
+    expect answer.exit_code == 1 and answer.stdout == ""
+    expect answer.stderr.contains("can't be made: {piece.reason}")
+  })
+}
