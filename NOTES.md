@@ -17,3 +17,23 @@
 5. I'm never given a length for a shape that can't be made. I'm told why it can't.
 6. Nothing that I wrote is ignored: every piece is on the cut list once, under its own bar, and the
    totals add up.
+
+## Other rules
+- If any piece is refused, every refused piece gets a reason, and no cut list is printed.
+- A mistake in the job stops it at the first one found. An unknown or repeated line is a mistake, and
+  so is a setting with no piece below it to use it, or a job with no pieces.
+- A taper is straight-sided, and keeps the bar's outline: on round bar its tip is round or oval. Its
+  length is measured along the neutral axis, and it may run on past a spiral or round a corner.
+- A taper may spread wider than the bar, if on the whole the metal lengthens. Upsetting isn't supported.
+- A taper is refused if it's no longer than the distance that the neutral axis moves across the bar in
+  it, or if the tapers together are longer than the piece.
+- Any overlap is a collision, down to about 1/100,000 of the scroll's radius. So Archimedean coils need
+  a pitch a little more than the bar's thickness.
+- No bend is too tight, since the bar is hot. A collar's corners are sharp inside unless it says otherwise.
+- A percentage of waste is of the finished piece's metal, and not of the fixed allowance. A piece's own
+  `waste` replaces the job's. The length to draw out for a taper includes no waste.
+- A flat bar is listed as the same stock whether it's bent on the flat or on edge.
+- Finished lengths and lengths to draw out are shown to the nearest 0.1 mm or 1/32 in.
+- Lengths are read to the nearest nanometre, and other numbers to the nearest millionth.
+- To keep the arithmetic exact and memory bounded, a length or a piece's untapered part is at most a
+  kilometre, a spiral has at most 1,000 turns, a count is at most 1,000,000, and waste at most 100%.
