@@ -60,9 +60,10 @@ pub fn blank_for(forging: Forging, waste: Waste, step: PositiveLength) -> Blank 
   with_waste = metal + (metal * waste.share).ceil_div(million) + waste.length
   cut = with_waste.ceil_div(step) * step
 
-  // `metal` holds the forging's volume, with less than a nanometre to spare at each end.
   spec area = forging.bar.volume(1)
   spec factor = million + waste.share
+
+  // `metal` holds the forging's volume, with less than a nanometre to spare at each end.
   prove area * (metal - 2) < forging.volume() <= area * metal
   proof enough_by_length(area, forging.volume(), metal, factor, cut - waste.length)
   proof short_by_length(area, forging.volume(), metal - 2, factor, cut - step - 5 - waste.length)
