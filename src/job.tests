@@ -70,6 +70,9 @@ test "what's missing is named" {
   expect mistake_in("# nothing\n") == "1: the job has no pieces"
   expect mistake_in("collar\n  around 20x10") == "1: this collar has no `bar` line"
   expect mistake_in("bar round 6\ncollar") == "2: this collar has no `around` line"
+  kind = each("scroll", "c-scroll", "s-scroll")
+  expect mistake_in("bar round 6\n{kind}") == "2: this {kind} has no `spiral` line"
+  expect mistake_in(band + "  gap") == "4: expected `gap LENGTH`"
 }
 
 test "a scroll's lone taper is for its tip" {

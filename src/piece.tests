@@ -1,4 +1,3 @@
-import arrays
 import math { pi }
 
 const mm = 1_000_000
@@ -70,7 +69,7 @@ type Form = single | c | s | rectangle | circle
 
 test "pieces of extreme sizes are planned or refused" (extremes: Extremes) {
   [width, thickness, taper_length, tip, a, b, c, d] =
-    arrays.map(extremes.sizes, size => size.length)
+    extremes.sizes.map(size => size.length) else panic("there are eight sizes")
   spiral = scroll.Spiral {
     growth: extremes.growth,
     eye: min(a, b),

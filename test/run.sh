@@ -29,5 +29,11 @@ expect_text err "can't be made"
 expect_exit 2 "$PROGRAM" missing
 expect_text err 'no such file or folder'
 
+if [ -w /dev/full ]; then
+  expect_exit 3 sh -c '"$PROGRAM" band.job > /dev/full'
+  expect_text err 'the cut list is incomplete'
+fi
+
+expect_exit 2 "$PROGRAM" --unknown
 expect_exit 0 "$PROGRAM" --help
 expect_text out usage
