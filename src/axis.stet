@@ -31,6 +31,11 @@ fn Stretch.reversed(self) -> Stretch {
   Stretch { arc: @arc, start_thickness: @end_thickness, end_thickness: @start_thickness }
 }
 
+// Whether a taper is no longer than the distance that the axis moves across the bar in it.
+pub spec fn is_too_steep(end: Taper?, thickness: Int, neutral: Int) -> Bool {
+  end is some(taper) and taper.length * million <= neutral * (thickness - taper.tip_thickness)
+}
+
 // Lays a bar along the face, with `first` at the face's start and `second` at its end. A taper's
 // length is measured along the axis, so how much of the face it covers has to be found.
 pub fn measure(
@@ -40,13 +45,20 @@ pub fn measure(
   first: Taper?,
   second: Taper?,
 ) -> Axis {
+  // A taper that the axis can't follow is never measured, and no other is called too steep.
+  claim if is_too_steep(first, thickness, neutral) or is_too_steep(second, thickness, neutral) {
+    fails
+  } else {
+    never fails :taper_too_steep(_)
+  }
+
   full = F64(thickness)
   share = F64(neutral) / F64(million)
 
   var plain = face.reversed()
-  var stretches = follow_taper(edit plain, first, full, share)
+  var stretches = follow_taper(edit plain, first, thickness, neutral)
   plain.reverse()
-  from_second_tip = follow_taper(edit plain, second, full, share)
+  from_second_tip = follow_taper(edit plain, second, thickness, neutral)
 
   for arc in plain {
     stretches.push(Stretch { arc, start_thickness: full, end_thickness: full })
@@ -64,13 +76,25 @@ pub fn measure(
 //   ds/du = (length + turn * offset(s)) / sqrt(1 - slope^2)
 //
 // The offset is linear in s, so s grows exponentially in u, and each arc is integrated exactly.
-fn follow_taper(edit arcs: List<Arc>, end: Taper?, full: F64, share: F64) -> List<Stretch> {
+fn follow_taper(
+  edit arcs: List<Arc>,
+  end: Taper?,
+  bar_thickness: PositiveLength,
+  neutral: Neutral,
+) -> List<Stretch> {
   taper = end else return []
+
+  // These are whole numbers, since floats would round some tapers at the limit to the wrong side.
+  across = neutral * (bar_thickness - taper.tip_thickness)
+  along = million * taper.length
+  if across >= along { fail Refusal.taper_too_steep(taper) }
+  slope = F64(across) / F64(along)
+  cosine = (F64(along - across) * F64(along + across)).sqrt() / F64(along)
+
   length = F64(taper.length)
   tip = F64(taper.tip_thickness)
-  slope = share * (full - tip) / length
-  if slope >= 1.0 { fail Refusal.taper_too_steep(taper) }
-  cosine = (1.0 - slope * slope).sqrt()
+  full = F64(bar_thickness)
+  share = F64(neutral) / F64(million)
 
   var stretches = List<Stretch>(), covered = 0.0, thickness = tip
   while arcs.pop() is some(arc) {

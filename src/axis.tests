@@ -56,3 +56,18 @@ test "tapers that don't fit, or that the axis can't follow, are refused" {
     _
   )
 }
+
+test "a taper that's just as long as the axis moves across the bar is too steep" {
+  // In floats, 0.41 of ten million is a little less than 4,100,000.
+  face = [Arc { length: 1e8, turn: 0.0 }]
+  expect measure(face, 10_000_000, 410_000, taper_to(0, 4_100_000), none) fails :taper_too_steep(_)
+  expect measure(face, 10_000_000, 410_000, none, taper_to(0, 4_100_000)) fails :taper_too_steep(_)
+  expect measure(face, 10_000_000, 410_000, taper_to(0, 4_100_001), none) succeeds
+}
+
+test "a slope that a float can't tell from the limit is still measured" {
+  // The axis moves a millionth of a nanometre less than the taper's length, so it covers 1000.
+  face = [Arc { length: 5000.0, turn: 0.0 }]
+  axis = measure(face, 500_001_000_001, 999_999, taper_to(0, 500_000_500_000), none)
+  expect axis.plain_length.is_near(4000.0, 1e-2)
+}
