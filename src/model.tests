@@ -1,9 +1,10 @@
-// Compares the program with a slow model of a scroll, written from the spec. The model plots the
+// Compares the program with a slow model of a piece, written from the spec. The model plots the
 // neutral axis point by point, measures it by adding up chords, and weighs the piece slice by
 // slice. It works in millimetres, and calls none of the program's geometry.
 import math { tau }
 import ./job
-import ./refusal
+import ./outline { Point, Rib, distance, toward }
+import ./refusal { Refusal }
 
 type Eye = Int where 2 <= it <= 30
 type Widening = Int where 1 <= it <= 150
@@ -14,41 +15,56 @@ type NeutralPercent = Int where 20 <= it <= 70
 type TaperLength = Int where 20 <= it <= 250
 type TipPercent = Int where 0 <= it <= 90
 
+data Coil { is_logarithmic: Bool, eye: Eye, widening: Widening, twentieths: TwentiethsOfATurn }
+data End { length: TaperLength, tip_width: TipPercent, tip_thickness: TipPercent }
+
 data Sample {
-  is_logarithmic: Bool,
-  eye: Eye,
-  widening: Widening,
-  twentieths: TwentiethsOfATurn,
+  coil: Coil,
   straight: Straight,
   thickness: Thickness,
   neutral: NeutralPercent,
-  taper: TaperLength,
-  tip_width: TipPercent,
-  tip_thickness: TipPercent,
+  first: End?,
+  second: End?,
 }
 
-const width = 20.0
 const steps = 6000
 
 fn Sample.job_text(self) -> Text {
-  growth = if @is_logarithmic { "log" } else { "archimedean" }
   """
     bar flat 20x{@thickness}
     neutral {@neutral}/100
     scroll
-      spiral {growth} from {@eye} to {@eye + @widening} turns {@twentieths}/20
+      {@coil.line()}
       straight {@straight}
-      taper {@taper} to {20 * @tip_width}/100x{@thickness * @tip_thickness}/100
+      {@taper_line(@first)}
+      {@taper_line(@second)}
     """
 }
 
-type Point = (F64, F64)
+fn Coil.line(self) -> Text {
+  growth = if @is_logarithmic { "log" } else { "archimedean" }
+  "spiral {growth} from {@eye} to {@eye + @widening} turns {@twentieths}/20"
+}
 
-fn distance(a: Point, b: Point) -> F64 { (a.0 - b.0).hypot(a.1 - b.1) }
-fn toward(a: Point, way: Point, by: F64) -> Point { (a.0 + way.0 * by, a.1 + way.1 * by) }
+fn Sample.taper_line(self, end: End?) -> Text {
+  taper = end else return "taper none"
+  "taper {taper.length} to {20 * taper.tip_width}/100x{@thickness * taper.tip_thickness}/100"
+}
 
-fn Sample.on_spiral(self, angle: F64) -> Point {
-  progress = angle / (tau * F64(@twentieths) / 20.0)
+// A point of the inside face, the direction from there through the bar, and the part of the piece
+// that leads up to it.
+data Station { at: Point, outward: Point, part: Int }
+
+const first_coil = 0
+const straight_part = 1
+
+// The face runs anticlockwise.
+fn Station.ahead(self) -> Point { (-@outward.1, @outward.0) }
+
+fn Coil.sweep(self) -> F64 { tau * F64(@twentieths) / 20.0 }
+
+fn Coil.point(self, angle: F64) -> Point {
+  progress = angle / @sweep()
   radius = if @is_logarithmic {
     F64(@eye) * (F64(@eye + @widening) / F64(@eye)).pow(progress)
   } else {
@@ -58,133 +74,177 @@ fn Sample.on_spiral(self, angle: F64) -> Point {
   (radius * angle.cos(), radius * angle.sin())
 }
 
-// A point of the inside face, and the direction from there through the bar.
-data Station { at: Point, outward: Point }
-
-fn Sample.stations(self) -> List<Station> {
-  var stations = List.filled_by(steps + 1, step => {
-    angle = tau * F64(@twentieths) / 20.0 * F64(step) / F64(steps)
-    (before, after) = (@on_spiral(angle - 1e-5), @on_spiral(angle + 1e-5))
+fn Coil.stations(self) -> List<Station> {
+  List.filled_by(steps + 1, step => {
+    angle = @sweep() * F64(step) / F64(steps)
+    (before, after) = (@point(angle - 1e-5), @point(angle + 1e-5))
     span = distance(before, after)
     Station {
-      at: @on_spiral(angle),
+      at: @point(angle),
       outward: ((after.1 - before.1) / span, (before.0 - after.0) / span),
+      part: first_coil,
     }
   })
+}
 
+fn Sample.stations(self) -> List<Station> {
+  var stations = @coil.stations()
   end = stations[steps]
   for tenths in 1..=10 * @straight {
-    at = toward(end.at, (-end.outward.1, end.outward.0), F64(tenths) / 10.0)
-    stations.push(Station { at, outward: end.outward })
+    at = toward(end.at, end.ahead(), F64(tenths) / 10.0)
+    stations.push(Station { at, outward: end.outward, part: straight_part })
   }
 
   stations
 }
 
-// Returns a size's share of the bar's, at this distance along the axis from the tip.
-fn Sample.share_at(self, along: F64, tip_percent: Int) -> F64 {
-  tip = F64(tip_percent) / 100.0
-  tip + (1.0 - tip) * min(along / F64(@taper), 1.0)
+// Returns the width and the thickness as shares of the bar's, this far along the axis from a tip.
+fn shares_at(end: End?, along: F64) -> (F64, F64) {
+  taper = end else return (1.0, 1.0)
+  left = max(1.0 - along / F64(taper.length), 0.0)
+  (
+    1.0 - left * F64(100 - taper.tip_width) / 100.0,
+    1.0 - left * F64(100 - taper.tip_thickness) / 100.0,
+  )
 }
 
-fn Sample.thickness_at(self, along: F64) -> F64 {
-  F64(@thickness) * @share_at(along, @tip_thickness)
-}
+fn taper_length(end: End?) -> F64 { F64(end?.length else 0) }
 
-// `overlap` is how far the bar reaches past a later part's inside face, or less than 0 if it's
-// clear.
-data Measured { length: F64, stock: F64, overlap: F64 }
+// How far a station is along the axis from one tip, the length of bar that holds the metal in
+// between, and the thickness there.
+data Walked { length: F64, stock: F64, thickness: F64 }
 
-fn Sample.measured(self) -> Measured {
-  stations = @stations()
-  neutral = F64(@neutral) / 100.0
-  var axis = toward(stations[0].at, stations[0].outward, neutral * @thickness_at(0.0))
-  var length = 0.0, volume = 0.0, overlap = -1.0
-  for index, station in stations {
+// Walks the axis from the first station to the last, as if the other end had no taper.
+fn Sample.walk(self, stations: [Station], end: End?) -> List<Walked> {
+  full_offset = F64(@thickness * @neutral) / 100.0
+  var axis = toward(stations[0].at, stations[0].outward, full_offset * shares_at(end, 0.0).1)
+  var length = 0.0, stock = 0.0, walked = List<Walked>()
+  for station in stations {
     // The next point's place depends on how far along it is, so close in on both.
     var next = axis
-    for _ in 0..12 {
-      next =
-        toward(station.at, station.outward, neutral * @thickness_at(length + distance(axis, next)))
+    loop {
+      offset = full_offset * shares_at(end, length + distance(axis, next)).1
+      guess = replace(edit next, toward(station.at, station.outward, offset))
+      if distance(guess, next) < 1e-9 { break }
     }
 
     chord = distance(axis, next)
-    middle = length + chord / 2.0
-    volume += chord * width * @share_at(middle, @tip_width) * @thickness_at(middle)
+    (width_share, thickness_share) = shares_at(end, length + chord / 2.0)
+    stock += chord * width_share * thickness_share
     length += chord
     axis = next
-    if index % 25 == 0 {
-      overlap = max(overlap, @thickness_at(length) - room(station, stations[index + 1..]))
-    }
+    walked.push(Walked { length, stock, thickness: F64(@thickness) * shares_at(end, length).1 })
   }
 
-  Measured { length, stock: volume / (width * F64(@thickness)), overlap }
+  walked
 }
 
-// Returns how far it is from a station, straight out through the bar, to a later part of the face.
-fn room(from: Station, later: [Station]) -> F64 {
-  var nearest = F64.infinity(), was_aside = 0.0, was_out = 0.0
-  for station in later {
-    (x, y) = (station.at.0 - from.at.0, station.at.1 - from.at.1)
-    aside = y * from.outward.0 - x * from.outward.1
-    out = x * from.outward.0 + y * from.outward.1
-    if was_aside < 0.0 and aside >= 0.0 and out > 0.0 {
-      nearest = min(nearest, out + (was_out - out) * aside / (aside - was_aside))
+// A station, the bar's thickness there, and how much of the axis comes before it, from 0 to 1.
+data Section { station: Station, thickness: F64, progress: F64 }
+
+data Measured { length: F64, stock: F64, sections: List<Section> }
+
+// Walks from each tip to where the first taper ends.
+fn Sample.measured(self) -> Measured {
+  stations = @stations()
+  forward = @walk(stations, @first)
+  back = @walk(stations.reversed(), @second).reversed()
+  middle = forward.find_where(at => at.length >= taper_length(@first)) else stations.size - 1
+  length = forward[middle].length + back[middle].length
+  sections = List.filled_by(stations.size, index => Section {
+    station: stations[index],
+    thickness: min(forward[index].thickness, back[index].thickness),
+    progress: forward[index].length / (forward[index].length + back[index].length),
+  })
+
+  Measured { length, stock: forward[middle].stock + back[middle].stock, sections }
+}
+
+// Returns the parts that would meet if the bar were larger all over by `margin`, or smaller.
+fn Measured.meetings(self, margin: F64) -> Set<(Int, Int)> {
+  outline.crossings(@sections.map(section => {
+    station = section.station
+    at = toward(station.at, station.ahead(), margin * (2.0 * section.progress - 1.0))
+
+    // A thin tip keeps a third of its thickness.
+    growth = max(margin, -section.thickness / 3.0)
+    Rib {
+      left: toward(at, station.outward, -growth),
+      right: toward(at, station.outward, section.thickness + growth),
+      part: station.part,
     }
-
-    was_aside = aside
-    was_out = out
-  }
-
-  nearest
+  }))
 }
 
-// Lengths have to agree to 0.01 mm, and collisions to 0.05 mm, since the model only samples them.
-fn compare(sample: Sample) -> Str {
+// Lengths have to agree to 0.01 mm, and collisions to 0.05 mm, which is this much on each part.
+const doubt = 0.025
+
+fn in_mm(nanometres: Int) -> F64 { F64(nanometres) / 1e6 }
+
+// Returns the refusal that the program and the model agree on, or none if the piece can be made.
+fn compare(sample: Sample) -> Refusal? {
   model = sample.measured()
-  plan = job.parse(sample.job_text()).items[0].piece.plan(:millimetre) catch e {
-    match e {
-      refusal.Refusal(:tapers_too_long) => {
-        expect model.length < F64(sample.taper) + 0.01
-        return "too short"
-      }
-      refusal.Refusal(:coils_meet | :coil_meets_straight) => {
-        expect model.overlap > -0.05
-        return "collides"
+  tapered = taper_length(sample.first) + taper_length(sample.second)
+  item = job.parse(sample.job_text()).items[0]
+  plan = item.piece.plan(:millimetre) catch refused {
+    match refused {
+      :tapers_too_long => expect model.length < tapered + 0.01
+      :coils_meet => expect model.meetings(doubt).any(((one, other)) => one == other)
+      :coil_meets_straight => {
+        expect model.meetings(doubt).any(((one, other)) => other - one == 1)
       }
       else => panic("the sample was refused for a reason that it can't have")
     }
+
+    return refused
   }
 
-  expect model.overlap < 0.05
-  expect model.length > F64(sample.taper) - 0.01
-  expect (F64(plan.forging.length()) / 1e6).is_near(model.length, 0.01)
-  stock = F64(plan.forging.plain + plan.blank.first_stock) / 1e6
-  expect stock.is_near(model.stock, 0.01)
-  expect model.stock - 0.01 < F64(plan.blank.cut) / 1e6 < model.stock + 0.51
-  "made"
+  expect model.meetings(-doubt).is_empty()
+  expect model.length > tapered - 0.01
+  expect in_mm(plan.forging.length()).is_near(model.length, 0.01)
+  stock = plan.blank.first_stock + plan.forging.plain + plan.blank.second_stock
+  expect in_mm(stock).is_near(model.stock, 0.01)
+  expect model.stock - 0.01 < in_mm(plan.blank.cut) < model.stock + 0.51
+  none
 }
 
-test "a scroll agrees with the model" (sample: Sample) {
+test "a scroll with a tapered tip agrees with the model" (sample: Sample, tip: End) {
+  set_time_limit(120s)
+  _ = compare(Sample { ..sample, first: tip, second: none })
+}
+
+test "a scroll that's tapered at either end agrees with the model" (sample: Sample) {
   set_time_limit(120s)
   _ = compare(sample)
 }
 
-test "each outcome is reached" {
-  sample = Sample {
-    is_logarithmic: each(true, false),
-    eye: 8,
-    widening: 40,
-    twentieths: 30,
-    straight: 50,
-    thickness: 8,
-    neutral: 40,
-    taper: 120,
-    tip_width: 50,
-    tip_thickness: 10,
-  }
+const open_coil = Coil { is_logarithmic: true, eye: 8, widening: 40, twentieths: 30 }
+const long_taper = End { length: 120, tip_width: 50, tip_thickness: 10 }
 
-  expect compare(sample) == "made"
-  expect compare(Sample { ..sample, widening: 5, twentieths: 50 }) == "collides"
-  expect compare(Sample { ..sample, twentieths: 5, straight: 0 }) == "too short"
+const finial = Sample {
+  coil: open_coil,
+  straight: 50,
+  thickness: 8,
+  neutral: 40,
+  first: long_taper,
+  second: none,
+}
+
+test "each outcome is reached" {
+  coil = Coil { ..open_coil, is_logarithmic: each(true, false) }
+  sample = Sample { ..finial, coil }
+  expect compare(sample) is none
+  expect compare(Sample { ..sample, coil: Coil { ..coil, widening: 5, twentieths: 50 } })
+    == :coils_meet
+  expect compare(Sample { ..sample, coil: Coil { ..coil, twentieths: 5 }, straight: 0 })
+    == :tapers_too_long
+
+  ring = Coil { ..coil, eye: 30, widening: 2, twentieths: 19 }
+  expect compare(Sample { ..sample, coil: ring, first: none }) == :coil_meets_straight
+}
+
+test "a taper on the tail may run on into the spiral, as far as the tip's" {
+  tail = End { length: 100, tip_width: 0, tip_thickness: 0 }
+  expect compare(Sample { ..finial, second: tail }) is none
+  expect compare(Sample { ..finial, second: End { ..tail, length: 200 } }) == :tapers_too_long
 }
