@@ -3,7 +3,7 @@
 // slice. It works in millimetres, and calls none of the program's geometry.
 import math { tau }
 import ./job
-import ./outline { Point, Rib, distance, toward }
+import ./outline { Point, Rib, distance, dot, toward }
 import ./refusal { Refusal }
 
 type Eye = Int where 2 <= it <= 30
@@ -18,9 +18,12 @@ type TipPercent = Int where 0 <= it <= 90
 data Coil { is_logarithmic: Bool, eye: Eye, widening: Widening, twentieths: TwentiethsOfATurn }
 data End { length: TaperLength, tip_width: TipPercent, tip_thickness: TipPercent }
 
+type Far = tail | c(Coil) | s(Coil)
+
 data Sample {
   coil: Coil,
   straight: Straight,
+  far: Far,
   thickness: Thickness,
   neutral: NeutralPercent,
   first: End?,
@@ -30,11 +33,18 @@ data Sample {
 const steps = 6000
 
 fn Sample.job_text(self) -> Text {
+  (kind, far_line) = match @far {
+    :tail => ("scroll", "")
+    :c(far) => ("c-scroll", far.line())
+    :s(far) => ("s-scroll", far.line())
+  }
+
   """
     bar flat 20x{@thickness}
     neutral {@neutral}/100
-    scroll
+    {kind}
       {@coil.line()}
+      {far_line}
       straight {@straight}
       {@taper_line(@first)}
       {@taper_line(@second)}
@@ -57,6 +67,7 @@ data Station { at: Point, outward: Point, part: Int }
 
 const first_coil = 0
 const straight_part = 1
+const second_coil = 2
 
 // The face runs anticlockwise.
 fn Station.ahead(self) -> Point { (-@outward.1, @outward.0) }
@@ -87,6 +98,7 @@ fn Coil.stations(self) -> List<Station> {
   })
 }
 
+// An S is as long as the C with the same ends, so it's plotted as that, and turned over later.
 fn Sample.stations(self) -> List<Station> {
   var stations = @coil.stations()
   end = stations[steps]
@@ -95,7 +107,26 @@ fn Sample.stations(self) -> List<Station> {
     stations.push(Station { at, outward: end.outward, part: straight_part })
   }
 
-  stations
+  match @far {
+    :tail => stations
+    :c(far) | :s(far) => stations + far.stations_after(stations[stations.size - 1])
+  }
+}
+
+// Returns the coil's mirror image, from its outer end to its tip, carrying on from `joint`.
+fn Coil.stations_after(self, joint: Station) -> List<Station> {
+  stations = @stations()
+  end = stations[steps]
+  stations[..steps].reversed().map(station => Station {
+    at: mirrored(toward(station.at, end.at, -1.0), end, joint, origin: joint.at),
+    outward: mirrored(station.outward, end, joint, origin: (0.0, 0.0)),
+    part: second_coil,
+  })
+}
+
+// What lies behind `from` is put as far ahead of `to`, and what lies outward of it stays so.
+fn mirrored(way: Point, from: Station, to: Station, origin: Point) -> Point {
+  toward(toward(origin, to.ahead(), -dot(way, from.ahead())), to.outward, dot(way, from.outward))
 }
 
 // Returns the width and the thickness as shares of the bar's, this far along the axis from a tip.
@@ -142,7 +173,8 @@ fn Sample.walk(self, stations: [Station], end: End?) -> List<Walked> {
 // A station, the bar's thickness there, and how much of the axis comes before it, from 0 to 1.
 data Section { station: Station, thickness: F64, progress: F64 }
 
-data Measured { length: F64, stock: F64, sections: List<Section> }
+// Beyond the section at `pivot`, the bar bends the other way.
+data Measured { length: F64, stock: F64, sections: List<Section>, pivot: Int? }
 
 // Walks from each tip to where the first taper ends.
 fn Sample.measured(self) -> Measured {
@@ -157,12 +189,15 @@ fn Sample.measured(self) -> Measured {
     progress: forward[index].length / (forward[index].length + back[index].length),
   })
 
-  Measured { length, stock: forward[middle].stock + back[middle].stock, sections }
+  // A taper leaves its own end's inside face flat, so an S turns over where its straight is
+  // thickest.
+  pivot = if @far is :s(_) { middle.clamp(steps, steps + 10 * @straight) } else { none }
+  Measured { length, stock: forward[middle].stock + back[middle].stock, sections, pivot }
 }
 
 // Returns the parts that would meet if the bar were larger all over by `margin`, or smaller.
 fn Measured.meetings(self, margin: F64) -> Set<(Int, Int)> {
-  outline.crossings(@sections.map(section => {
+  var ribs = @sections.map(section => {
     station = section.station
     at = toward(station.at, station.ahead(), margin * (2.0 * section.progress - 1.0))
 
@@ -173,7 +208,10 @@ fn Measured.meetings(self, margin: F64) -> Set<(Int, Int)> {
       right: toward(at, station.outward, section.thickness + growth),
       part: station.part,
     }
-  }))
+  })
+
+  if @pivot is some(pivot) { outline.turn_over(edit ribs, pivot) }
+  outline.crossings(ribs)
 }
 
 // Lengths have to agree to 0.01 mm, and collisions to 0.05 mm, which is this much on each part.
@@ -193,7 +231,13 @@ fn compare(sample: Sample) -> Refusal? {
       :coil_meets_straight => {
         expect model.meetings(doubt).any(((one, other)) => other - one == 1)
       }
+      :spirals_meet => expect model.meetings(doubt).has((first_coil, second_coil))
       else => panic("the sample was refused for a reason that it can't have")
+    }
+
+    // A longer straight is no cure for coils that are too tight, so that reason comes first.
+    if refused is :coil_meets_straight | :spirals_meet {
+      expect model.meetings(-doubt).all(((one, other)) => one != other)
     }
 
     return refused
@@ -210,12 +254,22 @@ fn compare(sample: Sample) -> Refusal? {
 
 test "a scroll with a tapered tip agrees with the model" (sample: Sample, tip: End) {
   set_time_limit(120s)
-  _ = compare(Sample { ..sample, first: tip, second: none })
+  _ = compare(Sample { ..sample, far: :tail, first: tip, second: none })
 }
 
 test "a scroll that's tapered at either end agrees with the model" (sample: Sample) {
   set_time_limit(120s)
-  _ = compare(sample)
+  _ = compare(Sample { ..sample, far: :tail })
+}
+
+test "a C scroll agrees with the model" (sample: Sample, far: Coil) {
+  set_time_limit(120s)
+  _ = compare(Sample { ..sample, far: :c(far) })
+}
+
+test "an S scroll agrees with the model" (sample: Sample, far: Coil) {
+  set_time_limit(120s)
+  _ = compare(Sample { ..sample, far: :s(far) })
 }
 
 const open_coil = Coil { is_logarithmic: true, eye: 8, widening: 40, twentieths: 30 }
@@ -224,6 +278,7 @@ const long_taper = End { length: 120, tip_width: 50, tip_thickness: 10 }
 const finial = Sample {
   coil: open_coil,
   straight: 50,
+  far: :tail,
   thickness: 8,
   neutral: 40,
   first: long_taper,
@@ -247,4 +302,21 @@ test "a taper on the tail may run on into the spiral, as far as the tip's" {
   tail = End { length: 100, tip_width: 0, tip_thickness: 0 }
   expect compare(Sample { ..finial, second: tail }) is none
   expect compare(Sample { ..finial, second: End { ..tail, length: 200 } }) == :tapers_too_long
+}
+
+test "each outcome is reached by a C and by an S" {
+  is_c = each(true, false)
+  ring = Coil { ..open_coil, eye: 30, widening: 2, twentieths: 19 }
+  tight = Coil { ..open_coil, widening: 5, twentieths: 50 }
+  short = Coil { ..open_coil, twentieths: 5 }
+  expect compare(double(is_c, open_coil, 150, open_coil)) is none
+  expect compare(double(is_c, open_coil, 150, tight)) == :coils_meet
+  expect compare(double(is_c, open_coil, 150, ring)) == :coil_meets_straight
+  expect compare(double(is_c, ring, 0, short)) == :spirals_meet
+  expect compare(Sample { ..double(is_c, short, 0, short), first: long_taper, second: long_taper })
+    == :tapers_too_long
+}
+
+fn double(is_c: Bool, coil: Coil, straight: Straight, far: Coil) -> Sample {
+  Sample { ..finial, coil, straight, far: if is_c { :c(far) } else { :s(far) }, first: none }
 }

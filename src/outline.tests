@@ -3,11 +3,26 @@
 pub type Point = (F64, F64)
 
 pub fn distance(a: Point, b: Point) -> F64 { (a.0 - b.0).hypot(a.1 - b.1) }
+pub fn dot(a: Point, b: Point) -> F64 { a.0 * b.0 + a.1 * b.1 }
 pub fn toward(a: Point, way: Point, by: F64) -> Point { (a.0 + way.0 * by, a.1 + way.1 * by) }
 
 // A line across the bar, from its left face to its right. `part` numbers the part of the piece that
 // leads up to it.
 pub data Rib { left: Point, right: Point, part: Int }
+
+// Mirrors all that comes after one rib, across the middle of the bar there.
+pub fn turn_over(edit ribs: [Rib], pivot: Int) {
+  hinge = copy ribs[pivot]
+  for edit rib in ribs[pivot + 1..] {
+    rib = Rib { ..rib, left: hinge.reflect(rib.right), right: hinge.reflect(rib.left) }
+  }
+}
+
+fn Rib.reflect(self, point: Point) -> Point {
+  across = toward(@right, @left, -1.0)
+  share = dot(toward(point, @left, -1.0), across) / dot(across, across)
+  toward(point, across, 1.0 - 2.0 * share)
+}
 
 // The edge of a part runs along both its faces, and across both its ends.
 data Edge { from: Point, to: Point, part: Int }
