@@ -4,18 +4,28 @@
 import math { tau }
 import ./job
 import ./outline { Point, Rib, distance, dot, toward }
+import ./piece { Piece }
 import ./refusal { Refusal }
 
 type Eye = Int where 2 <= it <= 30
 type Widening = Int where 1 <= it <= 150
 type TwentiethsOfATurn = Int where 5 <= it <= 70
+type MillionthsOfATurn = Int where 0 <= it < twentieth
 type Straight = Int where 0 <= it <= 200
 type Thickness = Int where 2 <= it <= 12
 type NeutralPercent = Int where 20 <= it <= 70
 type TaperLength = Int where 20 <= it <= 250
 type TipPercent = Int where 0 <= it <= 90
 
-data Coil { is_logarithmic: Bool, eye: Eye, widening: Widening, twentieths: TwentiethsOfATurn }
+// A coil's turns are its twentieths and its millionths together.
+data Coil {
+  is_logarithmic: Bool,
+  eye: Eye,
+  widening: Widening,
+  twentieths: TwentiethsOfATurn,
+  millionths: MillionthsOfATurn = 0,
+}
+
 data End { length: TaperLength, tip_width: TipPercent, tip_thickness: TipPercent }
 
 type Far = tail | c(Coil) | s(Coil)
@@ -31,6 +41,7 @@ data Sample {
 }
 
 const steps = 6000
+const twentieth = 50_000
 
 fn Sample.job_text(self) -> Text {
   (kind, far_line) = match @far {
@@ -51,9 +62,11 @@ fn Sample.job_text(self) -> Text {
     """
 }
 
+fn Coil.turns(self) -> Int { @twentieths * twentieth + @millionths }
+
 fn Coil.line(self) -> Text {
   growth = if @is_logarithmic { "log" } else { "archimedean" }
-  "spiral {growth} from {@eye} to {@eye + @widening} turns {@twentieths}/20"
+  "spiral {growth} from {@eye} to {@eye + @widening} turns {@turns()}/1000000"
 }
 
 fn Sample.taper_line(self, end: End?) -> Text {
@@ -72,7 +85,7 @@ const second_coil = 2
 // The face runs anticlockwise.
 fn Station.ahead(self) -> Point { (-@outward.1, @outward.0) }
 
-fn Coil.sweep(self) -> F64 { tau * F64(@twentieths) / 20.0 }
+fn Coil.sweep(self) -> F64 { tau * F64(@turns()) / 1e6 }
 
 fn Coil.point(self, angle: F64) -> Point {
   progress = angle / @sweep()
@@ -219,12 +232,14 @@ const doubt = 0.025
 
 fn in_mm(nanometres: Int) -> F64 { F64(nanometres) / 1e6 }
 
+fn Sample.piece(self) -> Piece { job.parse(@job_text()).items[0].piece }
+
 // Returns the refusal that the program and the model agree on, or none if the piece can be made.
 fn compare(sample: Sample) -> Refusal? {
   model = sample.measured()
   tapered = taper_length(sample.first) + taper_length(sample.second)
-  item = job.parse(sample.job_text()).items[0]
-  plan = item.piece.plan(:millimetre) catch refused {
+  piece = sample.piece()
+  plan = piece.plan(:millimetre) catch refused {
     match refused {
       :tapers_too_long => expect model.length < tapered + 0.01
       :coils_meet => expect model.meetings(doubt).any(((one, other)) => one == other)
@@ -270,6 +285,55 @@ test "a C scroll agrees with the model" (sample: Sample, far: Coil) {
 test "an S scroll agrees with the model" (sample: Sample, far: Coil) {
   set_time_limit(120s)
   _ = compare(Sample { ..sample, far: :s(far) })
+}
+
+// Few generated scrolls come near to touching, so this winds one up until it only just does.
+fn compare_at_the_brink(sample: Sample) -> Refusal? {
+  var clear = 5 * twentieth, colliding = 70 * twentieth
+  if sample.wound_to(clear).collides() or not sample.wound_to(colliding).collides() { return none }
+  while colliding - clear > 1 {
+    turns = (clear + colliding) / 2
+    if sample.wound_to(turns).collides() { colliding = turns } else { clear = turns }
+  }
+
+  _ = compare(sample.wound_to(clear))
+  compare(sample.wound_to(colliding))
+}
+
+// Changes the turns of the last coil.
+fn Sample.wound_to(self, turns: Int) -> Sample {
+  match @far {
+    :tail => Sample { ..self, coil: @coil.wound_to(turns) }
+    :c(far) => Sample { ..self, far: :c(far.wound_to(turns)) }
+    :s(far) => Sample { ..self, far: :s(far.wound_to(turns)) }
+  }
+}
+
+fn Coil.wound_to(self, turns: Int) -> Coil {
+  Coil { ..self, twentieths: turns / twentieth, millionths: turns % twentieth }
+}
+
+fn Sample.collides(self) -> Bool {
+  piece = @piece()
+  _ = piece.plan(:millimetre) catch refused {
+    return refused is :coils_meet | :coil_meets_straight | :spirals_meet
+  }
+
+  false
+}
+
+type SlightWidening = Int where 1 <= it <= 20
+
+test "a scroll that only just collides agrees with the model" (
+  sample: Sample,
+  widening: SlightWidening,
+) {
+  set_time_limit(120s)
+  _ = compare_at_the_brink(match sample.far {
+    :tail => Sample { ..sample, coil: Coil { ..sample.coil, widening } }
+    :c(far) => Sample { ..sample, far: :c(Coil { ..far, widening }) }
+    :s(far) => Sample { ..sample, far: :s(Coil { ..far, widening }) }
+  })
 }
 
 const open_coil = Coil { is_logarithmic: true, eye: 8, widening: 40, twentieths: 30 }
@@ -319,4 +383,32 @@ test "each outcome is reached by a C and by an S" {
 
 fn double(is_c: Bool, coil: Coil, straight: Straight, far: Coil) -> Sample {
   Sample { ..finial, coil, straight, far: if is_c { :c(far) } else { :s(far) }, first: none }
+}
+
+test "the brink of each kind of collision is reached" {
+  ring = Coil { ..open_coil, eye: 30, widening: 2 }
+  short = Coil { ..open_coil, twentieths: 5 }
+  expect compare_at_the_brink(Sample { ..finial, first: none }) == :coils_meet
+  expect compare_at_the_brink(double(each(true, false), short, 150, ring)) == :coil_meets_straight
+  expect compare_at_the_brink(double(each(true, false), short, 0, ring)) == :spirals_meet
+}
+
+test "an S whose taper runs on into its straight collides alike, whichever end comes first" {
+  ring = Coil { ..open_coil, eye: 12, widening: 1 }
+  short = Coil { ..open_coil, twentieths: 10 }
+  point = End { length: 110, tip_width: 0, tip_thickness: 0 }
+  sample = Sample { ..double(false, short, 60, ring), thickness: 12, second: point }
+  expect compare_at_the_brink(sample) == :coil_meets_straight
+
+  for turns in 900_000..1_000_000 by 2000 {
+    swapped = Sample {
+      ..sample,
+      coil: ring.wound_to(turns),
+      far: :s(short),
+      first: point,
+      second: none,
+    }
+
+    expect sample.wound_to(turns).collides() == swapped.collides()
+  }
 }

@@ -41,9 +41,9 @@ fn draw(stretches: [Stretch]) -> List<Slice> {
   // The pen follows the inside face, and `outward` is the angle from its heading to the other face.
   var pen = Point { x: 0.0, y: 0.0 }, heading = 0.0, outward = -pi / 2.0, turned = 0.0
   var slices = List<Slice>()
-  for stretch in stretches {
+  for index, stretch in stretches {
     turn = stretch.arc.turn
-    if turn * outward > 0.0 {
+    if governing_turn(stretch, stretches[index + 1..]) * outward > 0.0 {
       // The bend reverses, as in an S, so the other face becomes the inside.
       pen = pen.moved(heading + outward, stretch.start_thickness)
       outward = -outward
@@ -65,6 +65,16 @@ fn draw(stretches: [Stretch]) -> List<Slice> {
   }
 
   slices
+}
+
+// Returns the turn that decides which face of a stretch is its inside. A straight that's thinning
+// is part of the far end's taper, which was measured with that end's inside face flat.
+fn governing_turn(stretch: Stretch, later: [Stretch]) -> F64 {
+  if stretch.arc.turn == 0.0 and stretch.end_thickness < stretch.start_thickness {
+    later.first_where(next => next.arc.turn != 0.0)?.arc.turn else 0.0
+  } else {
+    stretch.arc.turn
+  }
 }
 
 fn Slice.bounds(self) -> Bounds {
