@@ -33,6 +33,12 @@ pub fn Piece.plan(self, unit: Unit) -> Plan {
     not blank.is_enough(result.blank.cut - unit.cut_step - 5, result.forging, @waste)
   }
 
+  // No piece is planned until it's known to be clear of itself.
+  claim if succeeds {
+    scroll.check_clearance returned _
+      or (@shape is :collar(wrap) and collar.is_at_most_one_lap(wrap.face()))
+  }
+
   check_thins(@bar, @first_taper)
   check_thins(@bar, @second_taper)
   face = match @shape {
@@ -44,8 +50,10 @@ pub fn Piece.plan(self, unit: Unit) -> Plan {
   plain =
     measured.plain_length.ceil().to_int(0, units.max_length) else fail Refusal.too_long_to_measure
 
-  // A collar's face is convex and goes round no more than once, so it can't meet itself.
-  if @shape is :scroll(_) { scroll.check_clearance(measured.stretches) }
+  match @shape {
+    :scroll(_) => scroll.check_clearance(measured.stretches)
+    :collar(_) => {}
+  }
 
   forging = Forging { bar: @bar, plain, first_taper: @first_taper, second_taper: @second_taper }
   Plan { forging, blank: blank.blank_for(forging, @waste, unit.cut_step) }
