@@ -31,6 +31,18 @@ pub spec fn is_enough(length: Int, forging: Forging, waste: Waste) -> Bool {
   forging.bar.volume(length - waste.length) * million >= forging.volume() * (million + waste.share)
 }
 
+// Whether the stock that's marked at each end holds that end's taper, to the nanometre, and is
+// shorter than the taper will be.
+pub spec fn marks_tapers(blank: Blank, forging: Forging) -> Bool {
+  is_stock_for(blank.first_stock, forging.bar, forging.first_taper)
+    and is_stock_for(blank.second_stock, forging.bar, forging.second_taper)
+}
+
+spec fn is_stock_for(stock: Int, bar: Bar, end: Taper?) -> Bool {
+  taper = end else return stock == 0
+  bar.volume(stock - 1) < bar.taper_volume(taper) <= bar.volume(stock) and stock < taper.length
+}
+
 pub fn Forging.length(self) -> Size {
   @plain + (@first_taper?.length else 0) + (@second_taper?.length else 0)
 }
@@ -53,6 +65,7 @@ pub fn blank_for(forging: Forging, waste: Waste, step: PositiveLength) -> Blank 
 
   // The ends that are drawn out and the plain part all fit on the blank, with the waste to spare.
   claim result.first_stock + forging.plain + result.second_stock + waste.length <= result.cut
+  claim marks_tapers(result, forging)
 
   first_stock = end_stock(forging.bar, forging.first_taper)
   second_stock = end_stock(forging.bar, forging.second_taper)

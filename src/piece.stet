@@ -1,5 +1,5 @@
 // One piece of work: whether it can be made, and from what blank.
-import ./axis { Neutral }
+import ./axis { Arc, Neutral }
 import ./bar { Bar, Taper }
 import ./blank { Blank, Forging, Waste }
 import ./collar { Collar }
@@ -33,20 +33,26 @@ pub fn Piece.plan(self, unit: Unit) -> Plan {
     not blank.is_enough(result.blank.cut - unit.cut_step - 5, result.forging, @waste)
   }
 
+  claim if succeeds { result.blank.cut % unit.cut_step == 0 }
+  claim if succeeds { blank.marks_tapers(result.blank, result.forging) }
+
+  // It's measured along its own shape and its own neutral axis, and rounded up to a nanometre.
+  spec own_axis = axis.measure(@shape.face(), @bar.thickness, @neutral, @first_taper, @second_taper)
+  claim if succeeds { F64(result.forging.plain) == own_axis.plain_length.ceil() }
+
   // No piece is planned until it's known to be clear of itself.
   claim if succeeds {
-    scroll.check_clearance returned _
-      or (@shape is :collar(wrap) and collar.is_at_most_one_lap(wrap.face()))
+    match @shape {
+      :scroll(_) => any scroll.check_clearance(stretches) returned _ {
+        identical(stretches, own_axis.stretches)
+      }
+      :collar(_) => collar.is_at_most_one_lap(@shape.face())
+    }
   }
 
   check_thins(@bar, @first_taper)
   check_thins(@bar, @second_taper)
-  face = match @shape {
-    :scroll(coil) => coil.face()
-    :collar(wrap) => wrap.face()
-  }
-
-  measured = axis.measure(face, @bar.thickness, @neutral, @first_taper, @second_taper)
+  measured = axis.measure(@shape.face(), @bar.thickness, @neutral, @first_taper, @second_taper)
   plain =
     measured.plain_length.ceil().to_int(0, units.max_length) else fail Refusal.too_long_to_measure
 
@@ -57,6 +63,13 @@ pub fn Piece.plan(self, unit: Unit) -> Plan {
 
   forging = Forging { bar: @bar, plain, first_taper: @first_taper, second_taper: @second_taper }
   Plan { forging, blank: blank.blank_for(forging, @waste, unit.cut_step) }
+}
+
+fn Shape.face(self) -> List<Arc> {
+  match self {
+    :scroll(coil) => coil.face()
+    :collar(wrap) => wrap.face()
+  }
 }
 
 fn check_thins(stock: Bar, end: Taper?) {
