@@ -1,6 +1,8 @@
 // Lengths, and how a smith writes them. They're kept as whole nanometres, in which both 0.001 mm
 // and 1/64 in are exact, so that a blank's volume can be worked out without floats.
 
+part proofs/units
+
 // A kilometre. The volume of a bar that's this large each way still fits in an i128.
 pub const max_length = 1_000_000_000_000
 
@@ -17,9 +19,48 @@ pub table Unit | symbol: Str | size: PositiveLength | cut_step: PositiveLength
   inch       | "in" | 25_400_000 | 793_750 | 793_750
 }
 
+pub spec data Ratio { numerator: Int, denominator: Int }
+
+// What a smith takes a number such as 12, 0.75, 3/8 or 1-1/2 to mean.
+pub spec fn meaning(word: [u8]) -> Ratio {
+  if word.cut('/') is (before, some(below)) {
+    return match before.cut('-') {
+      (whole, some(above)) => mixed(whole, above, value_of_digits(below, 10))
+      (above, none) => mixed([], above, value_of_digits(below, 10))
+    }
+  }
+
+  match word.cut('.') {
+    (whole, some(decimals)) => mixed(whole, decimals, 10.power(decimals.size))
+    (whole, none) => mixed(whole, [], 1)
+  }
+}
+
+spec fn mixed(whole: [u8], above: [u8], denominator: Int) -> Ratio {
+  Ratio {
+    numerator: value_of_digits(whole, 10) * denominator + value_of_digits(above, 10),
+    denominator,
+  }
+}
+
+// Whether the word, times `scale`, is this number.
+pub spec fn is_exactly(word: [u8], scale: Int, number: Int) -> Bool {
+  ratio = meaning(word)
+  ratio.denominator > 0 and ratio.numerator * scale == number * ratio.denominator
+}
+
+// Whether the word, times `scale`, is within half a step of this number.
+pub spec fn is_close_to(word: [u8], scale: Int, number: Int, step: Int) -> Bool {
+  ratio = meaning(word)
+  error = ratio.numerator * scale - number * ratio.denominator
+  ratio.denominator > 0 and -step * ratio.denominator <= 2 * error <= step * ratio.denominator
+}
+
 // Reads a number such as 12, 0.75, 3/8 or 1-1/2, and returns the whole number that's nearest to it
 // times `scale`. Returns none if it's anything else, or has too many digits to work with.
 pub fn parse_scaled(word: Str, scale: PositiveLength) -> Int? {
+  claim if result is some(number) { is_close_to(word, scale, number, step: 1) }
+
   if word.cut('/') is (before, some(denominator_digits)) {
     (whole_digits, numerator_digits) = match before.cut('-') {
       (whole, some(numerator)) => (whole, numerator)
@@ -45,28 +86,53 @@ fn scale_mixed_number(whole: Int, numerator: Int, denominator: Int, scale: Int) 
   (try whole.checked_mul(scale)).checked_add(fraction)
 }
 
-pub fn Unit.parse(self, word: Str) -> Length? { Length.of(try parse_scaled(word, @size)) }
+pub fn Unit.parse(self, word: Str) -> Length? {
+  claim if result is some(length) { is_close_to(word, @size, length, step: 1) }
+
+  Length.of(try parse_scaled(word, @size))
+}
 
 // Writes a length the way that `parse` reads it, without the unit's symbol. Inches are written as
 // a fraction if they're a whole number of 64ths.
 pub fn Unit.show(self, nanometres: i128) -> Text {
   require nanometres >= 0
 
+  // A whole number of steps, such as a cut or a total, is written exactly.
+  claim if nanometres % @cut_step == 0 or nanometres % @shown_step == 0 {
+    is_exactly(result, @size, nanometres)
+  }
+
+  claim is_close_to(result, @size, nanometres, step: 1)
+
   whole = nanometres / @size
   rest = Int(nanometres % @size)
+  prove nanometres == whole * @size + rest by { cases self }
+  proof whole_number_means(whole)
   if rest == 0 { return "{whole}" }
   if self is :inch and rest * 64 % @size == 0 {
     sixty_fourths = rest * 64 / @size
     common = sixty_fourths.gcd(64)
     fraction = "{sixty_fourths / common}/{64 / common}"
+    spec above = sixty_fourths / common
+    spec below = 64 / common
+    prove above * common == sixty_fourths and below * common == 64 and below > 0
+    prove above * 64 == sixty_fourths * below
+    prove above * @size == rest * below
+    proof fraction_means(whole, above, below)
     return if whole == 0 { fraction } else { "{whole}-{fraction}" }
   }
 
   // This uses the fewest decimal places that read back as the same length. Eight always do.
   for places in 1..=8 {
+    invariant places == 1 or (nanometres % @cut_step != 0 and nanometres % @shown_step != 0)
+
     power = 10.pow(places)
     digits = (rest * power + @size / 2) / @size
     if @size.mul_div(digits, power, :half_even) == rest {
+      prove -power <= 2 * (digits * @size - rest * power) <= power
+      prove 0 <= digits < power
+      proof decimal_means(whole, digits, places)
+      prove (whole * power + digits) * @size - nanometres * power == digits * @size - rest * power
       return "{whole}.{digits.zero_pad(places)}"
     }
   }
@@ -76,5 +142,7 @@ pub fn Unit.show(self, nanometres: i128) -> Text {
 
 // Writes a measurement as closely as it can be marked on a bar.
 pub fn Unit.show_rounded(self, nanometres: Size) -> Text {
+  claim is_close_to(result, @size, nanometres, step: @shown_step)
+
   @show((nanometres + @shown_step / 2) / @shown_step * @shown_step)
 }
