@@ -10,22 +10,36 @@ pub data Refused { messages: List<Text> }
 
 data Row { item: Item, plan: Plan }
 
-pub fn write(work: Job) -> Text {
-  var tables = List<Text>()
-  for stock, rows in plan_all(work).group_by(row => on_the_rack(row.item.piece.bar)) {
-    tables.push(bar_table(stock, rows, work.unit))
-  }
+// The pieces that are cut from one size of bar, how many blanks they take, and how much bar.
+data Table { stock: Bar, rows: List<Row>, blanks: Int, total: i128 }
 
-  tables.join("\n")
+pub fn write(work: Job) -> Text {
+  tabulate(plan_all(work)).map(table => table.text(work.unit)).join("\n")
+}
+
+spec fn count_refused(items: [Item], unit: Unit) -> Int {
+  items.count(item => not item.piece.plan(unit) succeeds)
 }
 
 // A list with a piece left out could be taken for the whole job, so one refusal stops it all.
 fn plan_all(work: Job) -> List<Row> {
   claim if succeeds { result.map(row => row.item) == work.items }
+  claim if succeeds {
+    every row in result { row.plan == row.item.piece.plan(work.unit) }
+  }
+
+  // The list is refused just if some piece is, with a message for each such piece.
+  claim fails == (count_refused(work.items, work.unit) > 0)
+  claim if fails Refused { messages } { messages.size == count_refused(work.items, work.unit) }
 
   var rows = List<Row>(), messages = List<Text>()
   for index, item in work.items {
     invariant if messages.is_empty() { rows.map(row => row.item) == work.items[..index] }
+    invariant every row in rows {
+      row.item.piece.plan(work.unit) returns plan and plan == row.plan
+    }
+
+    invariant messages.size == count_refused(work.items[..index], work.unit)
 
     plan = item.piece.plan(work.unit) catch refusal {
       reason = refusal.reason(work.unit)
@@ -41,6 +55,66 @@ fn plan_all(work: Job) -> List<Row> {
 }
 
 // A flat bar is the same stock whether it's bent on the flat or on edge.
+spec fn is_cut_from(row: Row, stock: Bar) -> Bool {
+  own = row.item.piece.bar
+  own.outline == stock.outline
+    and ((own.width == stock.width and own.thickness == stock.thickness)
+      or (own.width == stock.thickness and own.thickness == stock.width))
+}
+
+fn tabulate(rows: [Row]) -> List<Table> {
+  // Each piece has one table for its bar, which lists that bar's pieces in order, and no others.
+  claim every row in rows { result.count(table => is_cut_from(row, table.stock)) == 1 }
+  claim every table in result {
+    table.rows.size > 0 and table.rows == rows.filter(row => is_cut_from(row, table.stock))
+  }
+
+  // The totals add up, in each table and over the whole job.
+  claim every table in result {
+    table.blanks == blanks_in(table.rows) and table.total == bar_in(table.rows)
+  }
+
+  claim result.sum(table => table.blanks) == blanks_in(rows)
+  claim result.sum(table => table.total) == bar_in(rows)
+
+  groups = rows.group_by(row => on_the_rack(row.item.piece.bar))
+  proof sum_by_groups(rows, row => on_the_rack(row.item.piece.bar), groups, row => row.item.count)
+  proof sum_by_groups(
+    rows,
+    row => on_the_rack(row.item.piece.bar),
+    groups,
+    row => row.item.count * row.plan.blank.cut,
+  )
+  prove every stock, listed in groups { listed == rows.filter(row => is_cut_from(row, stock)) } by {
+    prove listed.size > 0 and on_the_rack(listed[0].item.piece.bar) == stock
+    same_rack(rows, stock)
+  }
+
+  groups.entry_list().map(group => Table.new(group.key, group.value))
+}
+
+proof fn same_rack(rows: [Row], stock: Bar) {
+  require stock.width >= stock.thickness
+  claim rows.filter(row => on_the_rack(row.item.piece.bar) == stock)
+    == rows.filter(row => is_cut_from(row, stock))
+}
+
+spec fn blanks_in(rows: [Row]) -> Int { rows.sum(row => row.item.count) }
+spec fn bar_in(rows: [Row]) -> Int { rows.sum(row => row.item.count * row.plan.blank.cut) }
+
+fn Table.new(stock: Bar, rows: [Row]) -> Table {
+  claim result.stock == stock and result.rows == rows
+  claim result.blanks == blanks_in(rows) and result.total == bar_in(rows)
+
+  var blanks = 0, total = i128(0)
+  for row in rows {
+    blanks += row.item.count
+    total += i128(row.plan.blank.cut) * row.item.count
+  }
+
+  Table { stock, rows, blanks, total }
+}
+
 fn on_the_rack(stock: Bar) -> Bar {
   Bar {
     ..stock,
@@ -58,20 +132,16 @@ fn bar_name(stock: Bar, unit: Unit) -> Text {
   }
 }
 
-fn bar_table(stock: Bar, rows: [Row], unit: Unit) -> Text {
+fn Table.text(self, unit: Unit) -> Text {
   var cells: List<List<Text>> = [["Qty", "Cut", "Finished", "Piece"]]
-  var blanks = 0, total = i128(0)
-  for row in rows {
-    cut = row.plan.blank.cut
+  for row in @rows {
     finished = unit.show_rounded(row.plan.forging.length())
-    cells.push(["{row.item.count}", unit.show(cut), finished, row.item.name])
+    cells.push(["{row.item.count}", unit.show(row.plan.blank.cut), finished, row.item.name])
     for note in taper_notes(row, unit) { cells.push(["", "", "", "  {note}"]) }
-    blanks += row.item.count
-    total += i128(cut) * row.item.count
   }
 
-  summary = "{blanks.with_noun("blank", "blanks")}, {unit.show(total)} {unit.symbol} total"
-  "{bar_name(stock, unit)}: {summary}\n" + unicode.format_table(cells, [:right, :right, :right])
+  summary = "{@blanks.with_noun("blank", "blanks")}, {unit.show(@total)} {unit.symbol} total"
+  "{bar_name(@stock, unit)}: {summary}\n" + unicode.format_table(cells, [:right, :right, :right])
 }
 
 // Tells the smith how much of each end of the blank to draw out.
