@@ -1,6 +1,7 @@
 // The cut list: a table for each size of bar, in the order that the job first uses them.
 import unicode
 import ./bar { Bar, Taper }
+import ./blank { is_enough, marks_tapers }
 import ./job { Item, Job }
 import ./piece { Plan }
 import ./units { Length, Unit }
@@ -14,6 +15,9 @@ data Row { item: Item, plan: Plan }
 data Table { stock: Bar, rows: List<Row>, blanks: Int, total: i128 }
 
 pub fn write(work: Job) -> Text {
+  // There's a list just if every piece can be made.
+  claim fails == (count_refused(work.items, work.unit) > 0)
+
   tabulate(plan_all(work)).map(table => table.text(work.unit)).join("\n")
 }
 
@@ -132,20 +136,66 @@ fn bar_name(stock: Bar, unit: Unit) -> Text {
   }
 }
 
+const alignments: [unicode.Align] = [:right, :right, :right]
+
 fn Table.text(self, unit: Unit) -> Text {
-  var cells: List<List<Text>> = [["Qty", "Cut", "Finished", "Piece"]]
-  for row in @rows {
-    finished = unit.show_rounded(row.plan.forging.length())
-    cells.push(["{row.item.count}", unit.show(row.plan.blank.cut), finished, row.item.name])
-    for note in taper_notes(row, unit) { cells.push(["", "", "", "  {note}"]) }
-  }
+  // The heading has the table's own bar and totals, and all of its cells follow.
+  claim result
+    == "{bar_name(@stock, unit)}: {@blanks.with_noun("blank", "blanks")}, "
+      + "{unit.show(@total)} {unit.symbol} total\n"
+      + unicode.format_table(@cells(unit), alignments)
 
   summary = "{@blanks.with_noun("blank", "blanks")}, {unit.show(@total)} {unit.symbol} total"
-  "{bar_name(@stock, unit)}: {summary}\n" + unicode.format_table(cells, [:right, :right, :right])
+  "{bar_name(@stock, unit)}: {summary}\n" + unicode.format_table(@cells(unit), alignments)
 }
+
+fn Table.cells(self, unit: Unit) -> List<List<Text>> {
+  // Below the titles, each piece has one line, and then its own notes.
+  claim result.size > 0 and result[1..] == @rows.flat_map(row => row.cells(unit))
+
+  var cells: List<List<Text>> = [["Qty", "Cut", "Finished", "Piece"]]
+  for row in @rows { cells += row.cells(unit) }
+  cells
+}
+
+fn Row.cells(self, unit: Unit) -> List<List<Text>> {
+  // The cut that's printed is exactly the one that was planned, if that's a whole number of steps.
+  claim result.first() is some([count, cut, finished, name])
+    and count == "{@item.count}"
+    and (@plan.blank.cut % unit.cut_step != 0 or units.is_exactly(cut, unit.size, @plan.blank.cut))
+    and units.is_close_to(finished, unit.size, @plan.forging.length(), unit.shown_step)
+    and name == @item.name
+  claim result[1..] == taper_notes(self, unit).map(note => note_cells(note))
+
+  finished = unit.show_rounded(@plan.forging.length())
+  var cells: List<List<Text>> = [
+    ["{@item.count}", unit.show(@plan.blank.cut), finished, @item.name],
+  ]
+  cells + taper_notes(self, unit).map(note => note_cells(note))
+}
+
+// The number that the smith cuts to is never short of the piece's metal and its own waste.
+pub proof fn printed_cut_is_enough(item: Item, unit: Unit) {
+  claim if item.piece.plan(unit) returns plan and (Row { item, plan }).cells(unit) returns cells {
+    units.is_exactly(cells[0][1], unit.size, plan.blank.cut)
+      and is_enough(plan.blank.cut, plan.forging, item.piece.waste)
+  }
+}
+
+fn note_cells(note: Str) -> List<Text> { ["", "", "", "  {note}"] }
 
 // Tells the smith how much of each end of the blank to draw out.
 fn taper_notes(row: Row, unit: Unit) -> List<Text> {
+  // Each taper has a note, with the stock for that end.
+  claim if row.plan.forging.first_taper is some(taper) {
+    notes_end(result, "first end", taper, row.plan.blank.first_stock, unit)
+  }
+
+  claim if row.plan.forging.second_taper is some(taper)
+      and marks_tapers(row.plan.blank, row.plan.forging) {
+    notes_end(result, "second end", taper, row.plan.blank.second_stock, unit)
+  }
+
   forging = row.plan.forging
   blank = row.plan.blank
   if forging.first_taper is some(taper) and forging.second_taper == taper {
@@ -162,6 +212,11 @@ fn taper_notes(row: Row, unit: Unit) -> List<Text> {
   }
 
   notes
+}
+
+fn notes_end(notes: [Text], end: Str, taper: Taper, stock: Length, unit: Unit) -> Bool {
+  notes.has(taper_note(end, taper, stock, unit))
+    or notes.has(taper_note("each end", taper, stock, unit))
 }
 
 fn taper_note(end: Str, taper: Taper, stock: Length, unit: Unit) -> Text {

@@ -24,6 +24,17 @@ fn report(exit_code: u8, message: Str) -> u8 {
 }
 
 fn main() -> u8 {
+  // What's printed is the cut list for the job that was read. There's none if either is refused.
+  claim result != 0
+    or not cli.read<Options> returned _
+    or any io.Reader.read_all(_, _) returned input {
+      input.utf8() is some(text) and io.printed() == cut_list.write(job.parse(text)).bytes
+    }
+
+  claim if job.parse failed _ or cut_list.write failed _ {
+    result != 0 and io.printed() == "".bytes
+  }
+
   options = cli.read<Options>("scrollstock") catch e { return cli.report(e) }
   input = io.reader_or_stdin(options.file?.path()).read_all() catch e {
     return report(bad_input, "{e}")
