@@ -28,13 +28,97 @@ data Settings { bar: Bar? = none, neutral: Neutral = axis.mid_thickness, waste: 
 // A line at the margin, and the indented lines below it.
 data Block { head: Line, lines: List<Line> = [] }
 
-pub fn parse(text: Str) -> Job {
+spec fn Block.is_piece(self) -> Bool { Kind.all.any(kind => kind.word == @head.keyword) }
+
+spec fn Block.own_line(self, keyword: Str) -> Line? {
+  @lines.first_where(own => own.keyword == keyword)
+}
+
+// The last line at the margin that has this keyword.
+spec fn last_setting(above: [Block], keyword: Str) -> Line? {
+  nearest = above.last() else return none
+  if nearest.head.keyword == keyword {
+    nearest.head
+  } else {
+    last_setting(above[..above.size - 1], keyword)
+  }
+}
+
+// Whether the piece in `block` has its own bar, neutral axis and waste, or else the last ones above
+// it.
+spec fn is_as_given(item: Item, block: Block, above: [Block], unit: Unit) -> Bool {
+  item.line_number == block.head.number
+    and is_bar(item.piece.bar, block.own_line("bar") else last_setting(above, "bar"), unit)
+    and is_neutral(
+      item.piece.neutral,
+      block.own_line("neutral") else last_setting(above, "neutral"),
+    )
+    and is_waste(item.piece.waste, block.own_line("waste") else last_setting(above, "waste"), unit)
+    and is_count(item.count, block.own_line("count"))
+}
+
+// Each of these says that a value is what a line gives, or is the default if there's no line.
+spec fn is_bar(stock: Bar?, given: Line?, unit: Unit) -> Bool {
+  if given is some(written) {
+    written.bar(unit) returns value and stock == value
+  } else {
+    stock is none
+  }
+}
+
+spec fn is_neutral(neutral: Neutral, given: Line?) -> Bool {
+  if given is some(written) {
+    written.neutral() returns value and neutral == value
+  } else {
+    2 * neutral == units.million
+  }
+}
+
+spec fn is_waste(waste: Waste, given: Line?, unit: Unit) -> Bool {
+  if given is some(written) {
+    written.waste(unit) returns value and waste == value
+  } else {
+    waste.share == 0 and waste.length == 0
+  }
+}
+
+spec fn is_count(count: Count, given: Line?) -> Bool {
+  if given is some(written) { written.count() returns value and count == value } else { count == 1 }
+}
+
+spec fn count_pieces(written: [Block]) -> Int { written.count(block => block.is_piece()) }
+
+pub fn parse(text: Str) -> Job { from_blocks(blocks(text)) }
+
+fn from_blocks(written: [Block]) -> Job {
+  // Each piece is in the job once, in order, with the settings that it was given.
+  claim if succeeds { result.items.size == count_pieces(written) }
+  claim if succeeds {
+    every at, block in written {
+      if block.is_piece() {
+        result.items.get(count_pieces(written[..at])) is some(item)
+          and is_as_given(item, block, written[..at], result.unit)
+      }
+    }
+  }
+
   var unit = Unit.millimetre, settings = Settings {}, items = List<Item>()
 
   // A setting that reaches no piece was probably meant for the piece above it, so it's a mistake.
   var unused = List<Line>()
 
-  for index, block in blocks(text) {
+  for index, block in written {
+    invariant is_bar(settings.bar, last_setting(written[..index], "bar"), unit)
+    invariant is_neutral(settings.neutral, last_setting(written[..index], "neutral"))
+    invariant is_waste(settings.waste, last_setting(written[..index], "waste"), unit)
+    invariant items.size == count_pieces(written[..index])
+    invariant every at in 0..index {
+      if written[at].is_piece() {
+        items.get(count_pieces(written[..at])) is some(item)
+          and is_as_given(item, written[at], written[..at], unit)
+      }
+    }
+
     head = block.head
     if Kind.all.first_where(kind => kind.word == head.keyword) is some(kind) {
       items.push(block.item(kind, unit, settings))
@@ -117,6 +201,34 @@ fn Settings.apply(edit self, setting: Line, unit: Unit) -> Bool {
 }
 
 fn Block.item(self, kind: Kind, unit: Unit, inherited: Settings) -> Item {
+  claim if succeeds {
+    result.line_number == @head.number and is_count(result.count, @own_line("count"))
+  }
+
+  claim if succeeds {
+    if @own_line("bar") is some(own) {
+      is_bar(result.piece.bar, own, unit)
+    } else {
+      inherited.bar == result.piece.bar
+    }
+  }
+
+  claim if succeeds {
+    if @own_line("neutral") is some(own) {
+      is_neutral(result.piece.neutral, own)
+    } else {
+      inherited.neutral == result.piece.neutral
+    }
+  }
+
+  claim if succeeds {
+    if @own_line("waste") is some(own) {
+      is_waste(result.piece.waste, own, unit)
+    } else {
+      inherited.waste == result.piece.waste
+    }
+  }
+
   if @lines.first_where(each_line => not kind.takes(each_line.keyword)) is some(stray) {
     known = "{kind.keywords} {common_keywords}".replace(" ", ", ")
     fail stray.mistake("this {kind.word} can't have `{stray.keyword}`, only {known}")
@@ -182,7 +294,12 @@ fn Block.length_or_zero(self, keyword: Str, unit: Unit) -> units.Length {
   if @optional(keyword) is some(found) { found.only_length(unit) } else { 0 }
 }
 
-fn Block.optional(self, keyword: Str) -> Line? { @up_to(1, keyword).pop() }
+fn Block.optional(self, keyword: Str) -> Line? {
+  claim fails == (@lines.count(own => own.keyword == keyword) > 1)
+  claim if succeeds { result == @own_line(keyword) }
+
+  @up_to(1, keyword).pop()
+}
 
 fn Block.up_to(self, most: Size, keyword: Str) -> List<Line> {
   found = @lines.filter(each_line => each_line.keyword == keyword)
