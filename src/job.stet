@@ -58,6 +58,10 @@ spec fn is_as_given(item: Item, block: Block, above: [Block], unit: Unit) -> Boo
 }
 
 // Each of these says that a value is what a line gives, or is the default if there's no line.
+spec fn is_unit(unit: Unit, given: Line?) -> Bool {
+  if given is some(written) { written.values == [unit.symbol] } else { unit is :millimetre }
+}
+
 spec fn is_bar(stock: Bar?, given: Line?, unit: Unit) -> Bool {
   if given is some(written) {
     written.bar(unit) returns value and stock == value
@@ -88,7 +92,7 @@ spec fn is_count(count: Count, given: Line?) -> Bool {
 
 spec fn count_pieces(written: [Block]) -> Int { written.count(block => block.is_piece()) }
 
-pub fn parse(text: Str) -> Job { from_blocks(blocks(text)) }
+pub fn parse(text: Str) -> Job { from_blocks(blocks(read_lines(text))) }
 
 fn from_blocks(written: [Block]) -> Job {
   // Each piece is in the job once, in order, with the settings that it was given.
@@ -102,12 +106,15 @@ fn from_blocks(written: [Block]) -> Job {
     }
   }
 
+  claim if succeeds { is_unit(result.unit, last_setting(written, "units")) }
+
   var unit = Unit.millimetre, settings = Settings {}, items = List<Item>()
 
   // A setting that reaches no piece was probably meant for the piece above it, so it's a mistake.
   var unused = List<Line>()
 
   for index, block in written {
+    invariant is_unit(unit, last_setting(written[..index], "units"))
     invariant is_bar(settings.bar, last_setting(written[..index], "bar"), unit)
     invariant is_neutral(settings.neutral, last_setting(written[..index], "neutral"))
     invariant is_waste(settings.waste, last_setting(written[..index], "waste"), unit)
@@ -150,10 +157,35 @@ fn from_blocks(written: [Block]) -> Job {
   Job { unit, items }
 }
 
-fn blocks(text: Str) -> List<Block> {
-  var found = List<Block>()
+// Leaves out blank lines and comments.
+fn read_lines(text: Str) -> List<Line> {
+  var found = List<Line>()
   for index, written in text.trim_prefix("\u{feff}").lines() {
-    next = Line.read(index + 1, written) else continue
+    if Line.read(index + 1, written) is some(next) { found.push(next) }
+  }
+
+  found
+}
+
+fn blocks(lines: [Line]) -> List<Block> {
+  // No line is lost or moved, and an indented one belongs to the nearest line at the margin above
+  // it.
+  claim fails == (lines.first() is some(first) and first.is_indented)
+  claim if succeeds {
+    result.flat_map(block => [block.head] + block.lines) == lines
+  }
+
+  claim if succeeds {
+    every block in result {
+      not block.head.is_indented and block.lines.all(own => own.is_indented)
+    }
+  }
+
+  var found = List<Block>()
+  for index, next in lines {
+    invariant found.is_empty() == (index == 0)
+    invariant found.flat_map(block => [block.head] + block.lines) == lines[..index]
+
     if next.is_indented {
       edit block = found.last() else fail outside_piece(next)
       block.lines.push(next)
