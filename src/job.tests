@@ -94,3 +94,43 @@ test "a double scroll's lone spiral and taper are for both ends" {
     == :scroll(Scroll { spiral, far_end: :s_spiral(scroll.Spiral { ..spiral, outer: 30 * mm }) })
   expect mistake_in("scroll\n" + two_spirals) == "5: this scroll has too many `spiral` lines"
 }
+
+// Lines that differ from the defaults. A piece can have each of them or be told that it can't.
+const extra_lines = [
+  "count 2",
+  "bar round 6",
+  "neutral 0.4",
+  "waste 1",
+  "taper 9 to 0",
+  "spiral log from 8 to 30 turns 1",
+  "straight 5",
+  "around 9x9",
+  "gap 1",
+  "units in",
+]
+
+test "one more line in a piece either changes it or is a mistake" {
+  kind = each(Kind.all)
+  shape = if kind is :collar { "around 20x10" } else { "spiral log from 8 to 45 turns 1" }
+  text = "bar square 6\n{kind.word}\n  {shape}\n"
+  extra = each(extra_lines)
+  changed = parse("{text}  {extra}\n") catch mistake {
+    expect mistake.line_number == 4
+    return
+  }
+
+  expect changed != parse(text)
+  expect parse(text + "  {extra}\n".repeat(3)) fails Mistake { .. }
+}
+
+test "each keyword that a piece takes is among those lines" {
+  kind = each(Kind.all)
+  for keyword in "{kind.keywords} {common_keywords}".words() {
+    expect extra_lines.any(extra => extra.starts_with("{keyword} "))
+  }
+}
+
+test "a setting counts as used even if the piece below it has its own" {
+  parsed = parse(band + "waste 3\ncollar\n  around 20x10\n  waste 1")
+  expect parsed.items.map(item => item.piece.waste.length) == [0, mm]
+}
