@@ -134,3 +134,37 @@ test "a setting counts as used even if the piece below it has its own" {
   parsed = parse(band + "waste 3\ncollar\n  around 20x10\n  waste 1")
   expect parsed.items.map(item => item.piece.waste.length) == [0, mm]
 }
+
+// Each digit that follows an @ is a length in inches.
+const every_length = """
+  bar flat @2x@1
+  waste @3
+  scroll
+    spiral log from @4 to @5 turns 2
+    straight @6
+    taper @7 to @2x@1
+  c-scroll
+    bar square @2
+    waste 5% + @1
+    spiral archimedean from @3 to @8 turns 1
+    spiral log from @2 to @9 turns 1
+    straight @4
+    taper @5 to @1
+    taper @6 to @1
+  collar
+    bar round @1
+    around @8x@6 corner @2
+    gap @1
+  collar
+    around round @7
+  """
+
+test "a job in inches has the same pieces as its translation into millimetres" {
+  var inches = copy every_length, millimetres = copy every_length
+  for length in 1..=9 {
+    inches = inches.replace("@{length}", "{length}")
+    millimetres = millimetres.replace("@{length}", "{254 * length}/10")
+  }
+
+  expect parse("units in\n" + inches).items == parse("units mm\n" + millimetres).items
+}

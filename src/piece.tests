@@ -61,10 +61,12 @@ data Extremes {
   turns: SomeTurns,
   neutral: Neutral,
   is_pointed: Bool,
+  tapered: Tapered,
   form: Form,
 }
 
 type SomeTurns = Int where 1 <= it <= 3 * units.million
+type Tapered = first | second | both
 type Form = single | c | s | rectangle | circle
 
 test "pieces of extreme sizes are planned or refused" (extremes: Extremes) {
@@ -94,7 +96,8 @@ test "pieces of extreme sizes are planned or refused" (extremes: Extremes) {
   made = Piece {
     bar: Bar { outline: :round, width, thickness },
     shape,
-    first_taper: taper,
+    first_taper: if extremes.tapered is :second { none } else { taper },
+    second_taper: if extremes.tapered is :first { none } else { taper },
     neutral: extremes.neutral,
   }
 
