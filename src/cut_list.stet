@@ -38,6 +38,7 @@ fn plan_all(work: Job) -> List<Row> {
 
   var rows = List<Row>(), messages = List<Text>()
   for index, item in work.items {
+    // Until a piece is refused, each one so far has its row.
     invariant if messages.is_empty() { rows.map(row => row.item) == work.items[..index] }
     invariant every row in rows {
       row.item.piece.plan(work.unit) returns plan and plan == row.plan

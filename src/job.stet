@@ -114,6 +114,7 @@ fn from_blocks(written: [Block]) -> Job {
   var unused = List<Line>()
 
   for index, block in written {
+    // The unit and the settings are always the last ones that were written.
     invariant is_unit(unit, last_setting(written[..index], "units"))
     invariant is_bar(settings.bar, last_setting(written[..index], "bar"), unit)
     invariant is_neutral(settings.neutral, last_setting(written[..index], "neutral"))

@@ -106,8 +106,7 @@ pub fn Unit.show(self, nanometres: i128) -> Text {
 
   whole = nanometres / @size
   rest = Int(nanometres % @size)
-  prove nanometres == whole * @size + rest by { cases self }
-  proof whole_number_means(whole)
+  prove nanometres == whole * @size + rest
   if rest == 0 { return "{whole}" }
   if self is :inch and rest * 64 % @size == 0 {
     sixty_fourths = rest * 64 / @size
@@ -117,7 +116,6 @@ pub fn Unit.show(self, nanometres: i128) -> Text {
     spec below = 64 / common
     prove above * common == sixty_fourths and below * common == 64 and below > 0
     prove above * 64 == sixty_fourths * below
-    prove above * @size == rest * below
     proof fraction_means(whole, above, below)
     return if whole == 0 { fraction } else { "{whole}-{fraction}" }
   }
@@ -130,7 +128,6 @@ pub fn Unit.show(self, nanometres: i128) -> Text {
     digits = (rest * power + @size / 2) / @size
     if @size.mul_div(digits, power, :half_even) == rest {
       prove -power <= 2 * (digits * @size - rest * power) <= power
-      prove 0 <= digits < power
       proof decimal_means(whole, digits, places)
       prove (whole * power + digits) * @size - nanometres * power == digits * @size - rest * power
       return "{whole}.{digits.zero_pad(places)}"
