@@ -7,6 +7,11 @@
   bar keeps its full thickness round a bend, would make the smith's setting change nothing.
 - **Which line of a shape do its dimensions describe?** The inside face, which lies on the jig or on
   the bundle. If they described the neutral axis, it couldn't follow the thickness through a taper.
+- **Is a setting ignored (rule 6) if every piece below it has its own?** It's taken as replaced, and
+  isn't a mistake. But a `waste` that was meant for the piece above, and wasn't indented, then goes
+  unnoticed.
+- **May a gap be the whole side of a bundle with sharp corners?** It's accepted, as an open clip,
+  though a round collar whose gap is as wide as its bundle is refused since it would fall off.
 
 ## Rules that must always hold
 1. My blank is never short: it holds all the metal of the finished piece, and my waste allowance.
@@ -21,12 +26,13 @@
 ## Other rules
 - If any piece is refused, every refused piece gets a reason, and no cut list is printed.
 - A mistake in the job stops it at the first one found. An unknown or repeated line is a mistake, and
-  so is a setting with no piece below it to use it, or a job with no pieces.
+  so is a setting with no piece between it and the next of its kind or the end, or a job with no pieces.
 - A taper is straight-sided, and keeps the bar's outline: on round bar its tip is round or oval. Its
   length is measured along the neutral axis, and it may run on past a spiral or round a corner.
 - A taper may spread wider than the bar, if on the whole the metal lengthens. Upsetting isn't supported.
 - A taper is refused if it's no longer than the distance that the neutral axis moves across the bar in
   it, or if the tapers together are longer than the piece.
+- A taper that runs on into a scroll's straight leaves its own end's inside face flat, even on an S.
 - Any overlap is a collision, down to about 1/100,000 of the scroll's radius. So Archimedean coils need
   a pitch a little more than the bar's thickness.
 - No bend is too tight, since the bar is hot. A collar's corners are sharp inside unless it says otherwise.

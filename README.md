@@ -60,16 +60,48 @@ gives a C or an S ends that differ.
 
 ## What's proved, and what's tested
 
-Proved, for every bar, taper and waste allowance:
-- Given the length that was measured for a piece's untapered part, its blank holds all of its metal
-  and the waste allowance. A blank one rounding step and five nanometres shorter wouldn't.
-- A taper is accepted just if its tip is no thicker than the bar and the metal lengthens. It then takes
-  less stock than its finished length, and at least a third of it.
+**Reading the job.** Proved:
+- Each piece is in the job once. It has its own count, and its own bar, neutral axis and waste, or
+  else the last ones above it, read in the job's unit. An indented line goes to the piece above it.
+- A length that's accepted is within half a nanometre of the number that you wrote.
+
+Only tested: splitting the file into lines and words, which word of a line is which size, a piece's
+name, shape and tapers, and reporting mistakes. Every kind of line is tried on every kind of piece,
+to see that it's used or refused.
+
+**Measuring a piece.** Proved:
+- It's measured with its own shape, thickness, neutral axis and tapers, and the result is rounded up.
+- A taper is refused if it's no longer than the distance that the axis moves across the bar, and no
+  other is called too short.
 - A collar's shape is accepted just if its corners fit the bundle, and its gap fits the joint's side
   or is narrower than a round bundle.
+- A collar's inside face is convex and goes round at most once. On a round bundle that relies on the
+  range of an arcsine, which is checked on every call.
+- A scroll isn't planned unless the search for collisions has passed it.
 
-Only tested:
-- Measuring along the neutral axis, which uses floats. It's compared with textbook formulas, and for
-  generated single scrolls with a separate slow model, to 0.01 mm.
-- Finding coils that collide, which is compared with that model to 0.05 mm, and the other refusals.
-- Reading the job, and grouping, adding up and printing the list.
+Only tested: the measuring and that search, which use floats, the other refusals, and that a bar on
+such a collar's face can't meet itself. Textbook formulas check some cases. A separate slow model
+checks generated single, C and S scrolls and both kinds of collar, with a taper at either end or both,
+to 0.01 mm in length and 0.05 mm in clearance. That includes scrolls that only just collide, and
+tapers that run round corners. The model goes up to about 3.5 turns, a radius of 180 mm and a
+thickness of 12 mm. Larger pieces have only a few worked cases, and a test that they don't crash.
+
+**Working out the blank.** Proved, given the length that was measured for the untapered part:
+- The blank holds all of the piece's metal and its waste allowance. A blank one rounding step and
+  five nanometres shorter wouldn't.
+- A taper counts as thinning the bar just if its tip is no thicker and the metal lengthens. It then
+  takes less stock than its finished length, and at least a third of it. The length to draw out at
+  each end holds that end's taper, to the nanometre.
+
+**Printing the list.** Proved:
+- There's a list just if every piece can be made. Otherwise nothing goes to standard output.
+- Each piece has one row, in the one table for its bar, with its own count and name.
+- The number in `Cut` is exactly the length of that piece's blank, and `Finished` is within 0.05 mm
+  or 1/64 in of its measured length. Each taper has a note, made from its own end's stock.
+- A table's totals are the sums of its rows, and together they cover the whole job.
+- When a job is run and the exit code is 0, what was printed is the list for the text that was read.
+
+Only tested: lining up the columns, joining the tables, and the wording of a bar's name, a note and a
+reason. Whole lists for generated jobs of collars are compared with ones worked out by formula.
+
+Apart from working out the blank, the proofs are about runs that finish. They don't rule out a crash.
