@@ -95,7 +95,27 @@ fn tabulate(rows: [Row]) -> List<Table> {
     same_rack(rows, stock)
   }
 
-  groups.entry_list().map(group => Table.new(group.key, group.value))
+  prove every row in rows {
+    groups.entry_list().count(group => is_cut_from(row, group.key)) == 1
+  }
+
+  // The rows are moved, since a copy would add a fifth to a long job's memory.
+  var tables = List<Table>()
+  spec entries = groups.entry_list()
+  for stock, listed in take groups {
+    invariant tables.size <= entries.size
+    invariant tables == entries[..tables.size].map(group => Table.new(group.key, group.value))
+
+    tables.push(Table.new(stock, listed))
+  }
+
+  prove tables == entries.map(group => Table.new(group.key, group.value))
+  prove every row in rows {
+    tables.count(table => is_cut_from(row, table.stock))
+      == entries.count(group => is_cut_from(row, group.key))
+  }
+
+  tables
 }
 
 proof fn same_rack(rows: [Row], stock: Bar) {
@@ -107,7 +127,7 @@ proof fn same_rack(rows: [Row], stock: Bar) {
 spec fn blanks_in(rows: [Row]) -> Int { rows.sum(row => row.item.count) }
 spec fn bar_in(rows: [Row]) -> Int { rows.sum(row => row.item.count * row.plan.blank.cut) }
 
-fn Table.new(stock: Bar, rows: [Row]) -> Table {
+fn Table.new(stock: Bar, take rows: List<Row>) -> Table {
   claim result.stock == stock and result.rows == rows
   claim result.blanks == blanks_in(rows) and result.total == bar_in(rows)
 
