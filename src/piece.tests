@@ -33,6 +33,14 @@ test "a collar with tapered ends takes less stock" {
   expect plan.blank == Blank { cut: 75 * mm, first_stock: 5 * mm, second_stock: 5 * mm }
 }
 
+test "chamfering a collar's ends doesn't make its blank longer" {
+  thick = Bar { outline: :rectangular, width: 20 * mm, thickness: 10 * mm }
+  plain = Piece { ..collar_around(:rectangle(40 * mm, 20 * mm, 0)), bar: thick }
+  chamfer = Taper { length: 5_100_000, tip_width: 20 * mm, tip_thickness: 0 }
+  chamfered = Piece { ..plain, first_taper: chamfer, second_taper: chamfer }
+  expect chamfered.plan(:millimetre).blank.cut <= plain.plan(:millimetre).blank.cut
+}
+
 test "collars that can't be made are refused" {
   expect finished_mm(collar_around(:rectangle(24, 12, 7))) fails :corner_too_large
   expect finished_mm(collar_around(:rectangle(24, 12, 6), gap: 13)) fails :gap_past_corners(12)
