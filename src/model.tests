@@ -2,7 +2,7 @@
 // neutral axis point by point, measures it by adding up chords, and weighs the piece slice by
 // slice. It works in millimetres, and calls none of the program's geometry.
 import ./job
-import ./outline { Point, Rib, distance, toward }
+import ./outline { Point, Rib, distance, dot, toward }
 import ./piece { Piece }
 import ./refusal { Refusal }
 
@@ -56,11 +56,18 @@ fn taper_length(end: End?) -> F64 { F64(end?.length else 0) }
 // between, and the thickness there.
 data Walked { length: F64, stock: F64, thickness: F64 }
 
+// How far apart two cross sections are where the axis passes through them. A slice's metal depends
+// on that alone, however much the axis slants across the bar in between.
+fn depth(from: Point, to: Point, behind: Station, station: Station) -> F64 {
+  ahead = toward(behind.ahead(), station.ahead(), 1.0)
+  dot(toward(to, from, -1.0), ahead).abs() / distance(ahead, (0.0, 0.0))
+}
+
 // Walks the axis from the first station to the last, as if the other end had no taper.
 fn Strip.walk(self, stations: [Station], end: End?) -> List<Walked> {
   full_offset = F64(@thickness * @neutral) / 100.0
   var axis = toward(stations[0].at, stations[0].outward, full_offset * shares_at(end, 0.0).1)
-  var length = 0.0, stock = 0.0, walked = List<Walked>()
+  var length = 0.0, stock = 0.0, walked = List<Walked>(), behind = stations[0]
   for station in stations {
     // The next point's place depends on how far along it is, so close in on both.
     var next = axis
@@ -72,9 +79,10 @@ fn Strip.walk(self, stations: [Station], end: End?) -> List<Walked> {
 
     chord = distance(axis, next)
     (width_share, thickness_share) = shares_at(end, length + chord / 2.0)
-    stock += chord * width_share * thickness_share
+    stock += depth(axis, next, behind, station) * width_share * thickness_share
     length += chord
     axis = next
+    behind = station
     walked.push(Walked { length, stock, thickness: F64(@thickness) * shares_at(end, length).1 })
   }
 

@@ -41,6 +41,51 @@ test "chamfering a collar's ends doesn't make its blank longer" {
   expect chamfered.plan(:millimetre).blank.cut <= plain.plan(:millimetre).blank.cut
 }
 
+type Millimetres = Int where 1 <= it <= 40
+type Percent = Int where 0 <= it <= 100
+
+// A taper's length is up to four times the bar's thickness, and its tip is no larger than the bar.
+data Thinning { length: Percent, tip_width: Percent, tip_thickness: Percent } where length > 0
+
+fn Thinning.on(self, stock: Bar) -> Taper {
+  Taper {
+    length: 4 * stock.thickness * @length / 100,
+    tip_width: stock.width * @tip_width / 100,
+    tip_thickness: stock.thickness * @tip_thickness / 100,
+  }
+}
+
+const curl = scroll.Spiral {
+  growth: :logarithmic,
+  eye: 60 * mm,
+  outer: 300 * mm,
+  turns: units.million,
+}
+
+test "a taper that only takes metal away never adds to the blank" (
+  thickness: Millimetres,
+  neutral: Neutral,
+  first: Thinning,
+  second: Thinning,
+) {
+  stock = Bar { outline: :rectangular, width: 20 * mm, thickness: thickness * mm }
+  shape = each(
+    Shape.collar(Collar { bundle: :rectangle(90 * mm, 90 * mm, 0) }),
+    Shape.collar(Collar { bundle: :circle(120 * mm) }),
+    Shape.scroll(Scroll { spiral: curl, straight: 50 * mm }),
+    Shape.scroll(Scroll { spiral: curl, straight: 50 * mm, far_end: :s_spiral(curl) }),
+  )
+
+  plain = Piece { bar: stock, shape, neutral }
+  tapered = Piece { ..plain, first_taper: first.on(stock), second_taper: second.on(stock) }
+  plan = tapered.plan(:millimetre) catch refused {
+    expect refused is :taper_does_not_thin(_) | :taper_too_steep(_)
+    return
+  }
+
+  expect plan.blank.cut <= plain.plan(:millimetre).blank.cut
+}
+
 test "collars that can't be made are refused" {
   expect finished_mm(collar_around(:rectangle(24, 12, 7))) fails :corner_too_large
   expect finished_mm(collar_around(:rectangle(24, 12, 6), gap: 13)) fails :gap_past_corners(12)
