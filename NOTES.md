@@ -2,9 +2,13 @@
 
 ## Open questions
 - **What is the finished piece's volume when the neutral axis isn't at mid-thickness?** It's taken
-  as the cross section's area, as forged before bending, integrated along the neutral axis. So a bar
-  with no taper needs a blank exactly as long as its neutral axis. The other reading, in which the
-  bar keeps its full thickness round a bend, would make the smith's setting change nothing.
+  as the volume of the straight bar before bending, whose cross sections keep their spacing at the
+  neutral axis. So a bar with no taper needs a blank exactly as long as its neutral axis. The other
+  reading, in which the bar keeps its full thickness round a bend, would make the smith's setting
+  change nothing.
+- **Is a taper's length measured along the bar, or along the neutral axis, which slants in it?** Along
+  the bar, as with a rule at the anvil, so a point takes a third of its length and a wedge a half.
+  `Finished` follows the slant, and so counts a taper as a little longer than it's written.
 - **Which line of a shape do its dimensions describe?** The inside face, which lies on the jig or on
   the bundle. If they described the neutral axis, it couldn't follow the thickness through a taper.
 - **Is a setting ignored (rule 6) if every piece below it has its own?** It's taken as replaced, and
@@ -27,8 +31,8 @@
 - If any piece is refused, every refused piece gets a reason, and no cut list is printed.
 - A mistake in the job stops it at the first one found. An unknown or repeated line is a mistake, and
   so is a setting with no piece between it and the next of its kind or the end, or a job with no pieces.
-- A taper is straight-sided, and keeps the bar's outline: on round bar its tip is round or oval. Its
-  length is measured along the neutral axis, and it may run on past a spiral or round a corner.
+- A taper is straight-sided, and keeps the bar's outline: on round bar its tip is round or oval. It
+  may run on past a spiral or round a corner.
 - A taper may spread wider than the bar, if on the whole the metal lengthens. Upsetting isn't supported.
 - A taper is refused if it's no longer than the distance that the neutral axis moves across the bar in
   it, or if the tapers together are longer than the piece.

@@ -19,8 +19,9 @@ pub data Arc { length: F64, turn: F64 }
 // An arc, and the bar that lies along it.
 pub data Stretch { arc: Arc, start_thickness: F64, end_thickness: F64 }
 
-// `plain_length` is the length of the axis outside the tapers. `stretches` go from tip to tip.
-pub data Axis { plain_length: F64, stretches: List<Stretch> }
+// `plain_length` is the part of the axis's `length` that's outside the tapers. `stretches` go from
+// tip to tip.
+pub data Axis { length: F64, plain_length: F64, stretches: List<Stretch> }
 
 fn Arc.part(self, share: F64) -> Arc { Arc { length: @length * share, turn: @turn * share } }
 
@@ -37,7 +38,7 @@ pub spec fn is_too_steep(end: Taper?, thickness: Int, neutral: Int) -> Bool {
 }
 
 // Lays a bar along the face, with `first` at the face's start and `second` at its end. A taper's
-// length is measured along the axis, so how much of the face it covers has to be found.
+// length is that of the bar before it's bent, so how much of the face it covers has to be found.
 pub fn measure(
   face: [Arc],
   thickness: PositiveLength,
@@ -45,7 +46,7 @@ pub fn measure(
   first: Taper?,
   second: Taper?,
 ) -> Axis {
-  // A taper that the axis can't follow is never measured, and no other is called too steep.
+  // A taper that's too steep is never measured, and no other is called too steep.
   claim if is_too_steep(first, thickness, neutral) or is_too_steep(second, thickness, neutral) {
     fails
   } else {
@@ -65,17 +66,27 @@ pub fn measure(
   }
 
   for stretch in reverse from_second_tip { stretches.push(stretch.reversed()) }
-  Axis { plain_length: plain.sum(arc => arc.length_at(share * full)), stretches }
+  plain_length = plain.sum(arc => arc.length_at(share * full))
+  length = length_through(first, full, share) + plain_length + length_through(second, full, share)
+  Axis { length, plain_length, stretches }
+}
+
+// The axis slants across the bar in a taper, so it's a little longer than the taper is. That adds
+// no metal.
+fn length_through(end: Taper?, full: F64, share: F64) -> F64 {
+  taper = end else return 0.0
+  F64(taper.length).hypot(share * (full - F64(taper.tip_thickness)))
 }
 
 // Removes what a taper covers from the end of `arcs`, and returns it in order from the tip.
 //
-// Let s be the distance along the axis, and u the share of an arc that's been passed. The axis
-// moves away from the face by `slope` for each unit of s, so by Pythagoras
+// Let s be the distance from the tip, and u the share of an arc that's been passed. As the taper's
+// volume assumes, s is measured square to the cross sections, where the axis passes through them:
 //
-//   ds/du = (length + turn * offset(s)) / sqrt(1 - slope^2)
+//   ds/du = length + turn * offset(s)
 //
-// The offset is linear in s, so s grows exponentially in u, and each arc is integrated exactly.
+// The offset grows by `slope` for each unit of s, so s grows exponentially in u, and each arc is
+// integrated exactly.
 fn follow_taper(
   edit arcs: List<Arc>,
   end: Taper?,
@@ -89,7 +100,6 @@ fn follow_taper(
   along = million * taper.length
   if across >= along { fail Refusal.taper_too_steep(taper) }
   slope = F64(across) / F64(along)
-  cosine = (F64(along - across) * F64(along + across)).sqrt() / F64(along)
 
   length = F64(taper.length)
   tip = F64(taper.tip_thickness)
@@ -98,8 +108,8 @@ fn follow_taper(
 
   var stretches = List<Stretch>(), covered = 0.0, thickness = tip
   while arcs.pop() is some(arc) {
-    speed = arc.length_at(share * thickness) / cosine
-    rate = arc.turn.abs() * slope / cosine
+    speed = arc.length_at(share * thickness)
+    rate = arc.turn.abs() * slope
     whole_arc = distance_grown(speed, rate)
     if covered + whole_arc >= length {
       used = share_to_grow(speed, rate, length - covered)

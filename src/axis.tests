@@ -18,14 +18,15 @@ test "a sharp corner adds length, whichever way it bends" {
 }
 
 test "on a straight, the axis of a taper is a hypotenuse" {
-  // The axis rises by 30 in 50, so it covers 40 of the face.
-  axis = measure([Arc { length: 100.0, turn: 0.0 }], 60, mid_thickness, taper_to(0, 50), none)
+  // The taper covers its own length of the face, in which the axis rises by 30.
+  axis = measure([Arc { length: 100.0, turn: 0.0 }], 60, mid_thickness, taper_to(0, 40), none)
   expect axis.plain_length.is_near(60.0, 1e-9)
+  expect axis.length.is_near(110.0, 1e-9)
 }
 
 test "round a bend, the axis of a taper is a logarithmic spiral" {
   // It goes from radius 1000 to 1100 in a length of 500, at a fixed angle to the radius.
-  turn = (1100.0 / 1000.0).ln() * (500.0 * 500.0 - 100.0 * 100.0).sqrt() / 100.0
+  turn = (1100.0 / 1000.0).ln() * 500.0 / 100.0
   taper = taper_to(0, 500)
   one = measure([half_circle], 200, mid_thickness, none, taper)
   expect one.plain_length.is_near(1100.0 * (pi - turn), 1e-9)
@@ -48,7 +49,7 @@ test "the stretches go from the first tip to the second" {
     == [(50.0, 200.0), (200.0, 200.0), (200.0, 20.0)]
 }
 
-test "tapers that don't fit, or that the axis can't follow, are refused" {
+test "tapers that don't fit, or are too steep, are refused" {
   long = taper_to(0, 2000)
   expect measure([half_circle], 200, mid_thickness, long, long) fails :tapers_too_long
   expect measure([half_circle], 200, mid_thickness, taper_to(0, 4000), none) fails :tapers_too_long
@@ -66,8 +67,8 @@ test "a taper that's just as long as the axis moves across the bar is too steep"
 }
 
 test "a slope that a float can't tell from the limit is still measured" {
-  // The axis moves a millionth of a nanometre less than the taper's length, so it covers 1000.
-  face = [Arc { length: 5000.0, turn: 0.0 }]
+  // The axis moves a millionth of a nanometre less than the taper's length.
+  face = [Arc { length: 500_000_504_000.0, turn: 0.0 }]
   axis = measure(face, 500_001_000_001, 999_999, taper_to(0, 500_000_500_000), none)
   expect axis.plain_length.is_near(4000.0, 1e-2)
 }

@@ -7,9 +7,10 @@ pub type Outline = rectangular | round
 // Thickness is measured in the plane of the bend, and width across it.
 pub data Bar { outline: Outline, width: PositiveLength, thickness: PositiveLength }
 
-// Over its finished length, a taper's width and thickness change evenly from the bar's to the
-// tip's. It keeps the bar's outline, so its area is always the same multiple of width times
-// thickness (1, or pi/4 if it's round). That multiple cancels, and volumes here leave it out.
+// Over its length, which is measured along the straight bar, a taper's width and thickness change
+// evenly from the bar's to the tip's. It keeps the bar's outline, so its area is always the same
+// multiple of width times thickness (1, or pi/4 if it's round). That multiple cancels, and volumes
+// here leave it out.
 pub data Taper { length: PositiveLength, tip_width: Length, tip_thickness: Length }
 
 // Volumes are in sixths of a cubic nanometre, in which a taper's is a whole number.

@@ -43,10 +43,6 @@ spec fn is_stock_for(stock: Int, bar: Bar, end: Taper?) -> Bool {
   bar.volume(stock - 1) < bar.taper_volume(taper) <= bar.volume(stock) and stock < taper.length
 }
 
-pub fn Forging.length(self) -> Size {
-  @plain + (@first_taper?.length else 0) + (@second_taper?.length else 0)
-}
-
 fn end_stock(bar: Bar, end: Taper?) -> Length {
   taper = end else return 0
   bar.stock_for(taper) else panic("a forging's tapers thin its bar")

@@ -97,9 +97,9 @@ test "a taper may end before a corner, in it or past it, at either end" {
 }
 
 test "two tapers may take up a whole collar, and no more" {
-  // Each axis is a logarithmic spiral from radius 20 to 28.4, and two of 73.3 would just meet.
+  // Each axis is a logarithmic spiral from radius 20 to 28.4, and two of 72.9 would just meet.
   bundle = Circle { diameter: 40, gap: 10 }
-  end = End { length: 73, tip_width: 0, tip_thickness: 0 }
+  end = End { length: 72, tip_width: 0, tip_thickness: 0 }
   strip = Strip { ..plain, first: end, second: end }
   expect compare(strip, bundle.stations(), bundle.lines()) is none
   longer = Strip { ..strip, second: End { ..end, length: 74 } }

@@ -184,11 +184,11 @@ fn Row.cells(self, unit: Unit) -> List<List<Text>> {
   claim result.first() is some([count, cut, finished, name])
     and count == "{@item.count}"
     and (@plan.blank.cut % unit.cut_step != 0 or units.is_exactly(cut, unit.size, @plan.blank.cut))
-    and units.is_close_to(finished, unit.size, @plan.forging.length(), unit.shown_step)
+    and units.is_close_to(finished, unit.size, @plan.finished, unit.shown_step)
     and name == @item.name
   claim result[1..] == taper_notes(self, unit).map(note => note_cells(note))
 
-  finished = unit.show_rounded(@plan.forging.length())
+  finished = unit.show_rounded(@plan.finished)
   var cells: List<List<Text>> = [
     ["{@item.count}", unit.show(@plan.blank.cut), finished, @item.name],
   ]

@@ -60,9 +60,9 @@ fn Wedge.note(self, end: Str, stock: Stock) -> List<Text> {
   ["{end} end: draw {@length / 2} out to {@length}, ending at {stock.width}x0"]
 }
 
-// How much of the bundle's side the wedge covers, while the axis moves out by `offset`.
-fn Wedge.covers(self, offset: F64) -> F64 {
-  if self is :plain { 0.0 } else { (F64(@length * @length) - offset * offset).sqrt() }
+// The length of the axis through the wedge, in which it moves out by `offset`.
+fn Wedge.slant(self, offset: F64) -> F64 {
+  if self is :plain { 0.0 } else { (F64(@length * @length) + offset * offset).sqrt() }
 }
 
 // Writes a number of tenths of a millimetre, or of 32nds of an inch.
@@ -79,13 +79,14 @@ data Expected { heading: Text, count: Int, cut: Int, lines: List<Text> }
 
 fn Entry.expected(self, name: Str, chosen: Choices, stock: Stock, unit: Unit) -> Expected {
   offset = F64((chosen.neutral else 5) * stock.thickness) / 10.0
-  plain = 72.0 + tau * offset - @first.covers(offset) - @second.covers(offset)
   tapered = F64(@first.length + @second.length)
+  plain = 72.0 + tau * offset - tapered
+  axis = plain + @first.slant(offset) + @second.slant(offset)
   waste = chosen.waste else :nothing
   needed = (plain + tapered / 2.0) * F64(100 + waste.percent) / 100.0 + F64(waste.length)
   (cut, finished) = match unit {
-    :millimetre => (5.0 * (2.0 * needed).ceil(), (10.0 * (plain + tapered)).round())
-    :inch => ((32.0 * needed).ceil(), (32.0 * (plain + tapered)).round())
+    :millimetre => (5.0 * (2.0 * needed).ceil(), (10.0 * axis).round())
+    :inch => ((32.0 * needed).ceil(), (32.0 * axis).round())
   }
 
   count = @count else 1

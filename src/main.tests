@@ -21,7 +21,7 @@ const collars = """
   """
 
 // Band is 72 + 4 pi, On edge is 49.6 pi, and Ring is 26 pi before its waste. Each of Clip's wedges
-// covers sqrt(10^2 - 2^2) of the bundle, and takes 5 of stock.
+// covers 10 of the bundle, takes 5 of stock, and has an axis of sqrt(10^2 + 2^2).
 const collars_list = """
   Flat 12 x 4 mm: 7 blanks, 646 mm total
   Qty  Cut  Finished  Piece

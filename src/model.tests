@@ -40,7 +40,7 @@ pub data Station { at: Point, outward: Point, part: Int }
 // The face runs anticlockwise.
 pub fn Station.ahead(self) -> Point { (-@outward.1, @outward.0) }
 
-// Returns the width and the thickness as shares of the bar's, this far along the axis from a tip.
+// Returns the width and the thickness as shares of the bar's, this far along the bar from a tip.
 fn shares_at(end: End?, along: F64) -> (F64, F64) {
   taper = end else return (1.0, 1.0)
   left = max(1.0 - along / F64(taper.length), 0.0)
@@ -52,13 +52,13 @@ fn shares_at(end: End?, along: F64) -> (F64, F64) {
 
 fn taper_length(end: End?) -> F64 { F64(end?.length else 0) }
 
-// How far a station is along the axis from one tip, the length of bar that holds the metal in
-// between, and the thickness there.
-data Walked { length: F64, stock: F64, thickness: F64 }
+// How far a station is from one tip, along the axis and by the depth of the slices. Then the length
+// of bar that holds the metal in between, and the thickness there.
+data Walked { length: F64, depth: F64, stock: F64, thickness: F64 }
 
 // How far apart two cross sections are where the axis passes through them. A slice's metal depends
 // on that alone, however much the axis slants across the bar in between.
-fn depth(from: Point, to: Point, behind: Station, station: Station) -> F64 {
+fn depth_between(from: Point, to: Point, behind: Station, station: Station) -> F64 {
   ahead = toward(behind.ahead(), station.ahead(), 1.0)
   dot(toward(to, from, -1.0), ahead).abs() / distance(ahead, (0.0, 0.0))
 }
@@ -67,23 +67,29 @@ fn depth(from: Point, to: Point, behind: Station, station: Station) -> F64 {
 fn Strip.walk(self, stations: [Station], end: End?) -> List<Walked> {
   full_offset = F64(@thickness * @neutral) / 100.0
   var axis = toward(stations[0].at, stations[0].outward, full_offset * shares_at(end, 0.0).1)
-  var length = 0.0, stock = 0.0, walked = List<Walked>(), behind = stations[0]
+  var length = 0.0, depth = 0.0, stock = 0.0, walked = List<Walked>(), behind = stations[0]
   for station in stations {
     // The next point's place depends on how far along it is, so close in on both.
     var next = axis
     loop {
-      offset = full_offset * shares_at(end, length + distance(axis, next)).1
+      offset = full_offset * shares_at(end, depth + depth_between(axis, next, behind, station)).1
       guess = replace(edit next, toward(station.at, station.outward, offset))
       if distance(guess, next) < 1e-9 { break }
     }
 
-    chord = distance(axis, next)
-    (width_share, thickness_share) = shares_at(end, length + chord / 2.0)
-    stock += depth(axis, next, behind, station) * width_share * thickness_share
-    length += chord
+    slice = depth_between(axis, next, behind, station)
+    (width_share, thickness_share) = shares_at(end, depth + slice / 2.0)
+    stock += slice * width_share * thickness_share
+    length += distance(axis, next)
+    depth += slice
     axis = next
     behind = station
-    walked.push(Walked { length, stock, thickness: F64(@thickness) * shares_at(end, length).1 })
+    walked.push(Walked {
+      length,
+      depth,
+      stock,
+      thickness: F64(@thickness) * shares_at(end, depth).1,
+    })
   }
 
   walked
@@ -92,15 +98,16 @@ fn Strip.walk(self, stations: [Station], end: End?) -> List<Walked> {
 // A station, the bar's thickness there, and how much of the axis comes before it, from 0 to 1.
 data Section { station: Station, thickness: F64, progress: F64 }
 
-// Beyond the section at `pivot`, the bar bends the other way.
-pub type Measured { length: F64, tapered: F64, stock: F64, sections: List<Section>, pivot: Int? }
+// `plain` is what the tapers leave of the piece. Beyond the section at `pivot`, the bar bends the
+// other way.
+pub type Measured { length: F64, plain: F64, stock: F64, sections: List<Section>, pivot: Int? }
 
 // Walks from each tip to where the first taper ends. For an S, `reversal` is the first and the last
 // station of the straight.
 pub fn Strip.measured(self, stations: [Station], reversal: (Int, Int)? = none) -> Measured {
   forward = @walk(stations, @first)
   back = @walk(stations.reversed(), @second).reversed()
-  middle = forward.find_where(at => at.length >= taper_length(@first)) else stations.size - 1
+  middle = forward.find_where(at => at.depth >= taper_length(@first)) else stations.size - 1
   length = forward[middle].length + back[middle].length
   sections = List.filled_by(stations.size, index => Section {
     station: stations[index],
@@ -111,8 +118,8 @@ pub fn Strip.measured(self, stations: [Station], reversal: (Int, Int)? = none) -
   // A taper leaves its own end's inside face flat, so an S turns over where its straight is
   // thickest.
   pivot = reversal.map(((start, end)) => middle.clamp(start, end))
-  tapered = taper_length(@first) + taper_length(@second)
-  Measured { length, tapered, stock: forward[middle].stock + back[middle].stock, sections, pivot }
+  plain = forward[middle].depth + back[middle].depth - taper_length(@first) - taper_length(@second)
+  Measured { length, plain, stock: forward[middle].stock + back[middle].stock, sections, pivot }
 }
 
 // Returns the parts that would meet if the bar were larger all over by `margin`, or smaller.
@@ -143,13 +150,13 @@ fn in_mm(nanometres: Int) -> F64 { F64(nanometres) / 1e6 }
 // the refusal, which it has checked only if that's for the length of the tapers.
 pub fn Measured.compare(self, piece: Piece) -> Refusal? {
   plan = piece.plan(:millimetre) catch refused {
-    if refused is :tapers_too_long { expect @length < @tapered + 0.01 }
+    if refused is :tapers_too_long { expect @plain < 0.01 }
     return refused
   }
 
   expect @meetings(-doubt).is_empty()
-  expect @length > @tapered - 0.01
-  expect in_mm(plan.forging.length()).is_near(@length, 0.01)
+  expect @plain > -0.01
+  expect in_mm(plan.finished).is_near(@length, 0.01)
   stock = plan.blank.first_stock + plan.forging.plain + plan.blank.second_stock
   expect in_mm(stock).is_near(@stock, 0.01)
   expect @stock - 0.01 < in_mm(plan.blank.cut) < @stock + 0.51

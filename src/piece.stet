@@ -18,7 +18,8 @@ pub data Piece {
   waste: Waste = Waste {},
 }
 
-pub data Plan { forging: Forging, blank: Blank }
+// `finished` is the length of the neutral axis.
+pub data Plan { forging: Forging, finished: Size, blank: Blank }
 
 pub fn Piece.plan(self, unit: Unit) -> Plan {
   // The blank is for this piece's own bar, tapers and waste. It's enough, and hardly more.
@@ -39,6 +40,7 @@ pub fn Piece.plan(self, unit: Unit) -> Plan {
   // It's measured along its own shape and its own neutral axis, and rounded up to a nanometre.
   spec own_axis = axis.measure(@shape.face(), @bar.thickness, @neutral, @first_taper, @second_taper)
   claim if succeeds { F64(result.forging.plain) == own_axis.plain_length.ceil() }
+  claim if succeeds { F64(result.finished) == own_axis.length.ceil() }
 
   // No piece is planned until it's known to be clear of itself.
   claim if succeeds {
@@ -55,6 +57,8 @@ pub fn Piece.plan(self, unit: Unit) -> Plan {
   measured = axis.measure(@shape.face(), @bar.thickness, @neutral, @first_taper, @second_taper)
   plain =
     measured.plain_length.ceil().to_int(0, units.max_length) else fail Refusal.too_long_to_measure
+  finished = measured.length.ceil().to_int(0, 4 * units.max_length)
+    else panic("each taper adds less than a kilometre and a half")
 
   match @shape {
     :scroll(_) => scroll.check_clearance(measured.stretches)
@@ -62,7 +66,7 @@ pub fn Piece.plan(self, unit: Unit) -> Plan {
   }
 
   forging = Forging { bar: @bar, plain, first_taper: @first_taper, second_taper: @second_taper }
-  Plan { forging, blank: blank.blank_for(forging, @waste, unit.cut_step) }
+  Plan { forging, finished, blank: blank.blank_for(forging, @waste, unit.cut_step) }
 }
 
 fn Shape.face(self) -> List<Arc> {

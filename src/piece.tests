@@ -7,7 +7,7 @@ fn collar_around(bundle: collar.Bundle, gap: Length = 0) -> Piece {
   Piece { bar: strap, shape: :collar(Collar { bundle, gap }) }
 }
 
-fn finished_mm(piece: Piece) -> F64 { F64(piece.plan(:millimetre).forging.length()) / F64(mm) }
+fn finished_mm(piece: Piece) -> F64 { F64(piece.plan(:millimetre).finished) / F64(mm) }
 
 test "a collar is the bundle's perimeter, and a circle whose radius is the axis's offset" {
   sharp = collar_around(:rectangle(24 * mm, 12 * mm, 0))
@@ -160,6 +160,6 @@ test "pieces of extreme sizes are planned or refused" (extremes: Extremes) {
     return
   }
 
-  expect plan.forging.length() >= taper_length
+  expect plan.finished >= taper_length
   expect plan.blank.cut > 0
 }

@@ -12,7 +12,7 @@ fn millionths(number: F64) -> Int { (number * 1e6).round().to_int() else panic("
 
 fn finished_mm(shape: Scroll, taper: Taper? = none) -> F64 {
   plan = Piece { bar: flat, shape: :scroll(shape), first_taper: taper }.plan(:millimetre)
-  F64(plan.forging.length()) / F64(mm)
+  F64(plan.finished) / F64(mm)
 }
 
 test "a logarithmic scroll has the textbook length" {
