@@ -130,9 +130,9 @@ test "each keyword that a piece takes is among those lines" {
   }
 }
 
-test "a setting counts as used even if the piece below it has its own" {
-  parsed = parse(band + "waste 3\ncollar\n  around 20x10\n  waste 1")
-  expect parsed.items.map(item => item.piece.waste.length) == [0, mm]
+test "a setting that lost its indent is reported, even if the piece below it has its own" {
+  expect mistake_in(band + "waste 10\ncollar\n  around 20x10\n  waste 1")
+    == "4: no piece below uses this `waste`; indent it if it's for the one above"
 }
 
 // Each digit that follows an @ is a length in inches.
