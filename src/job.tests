@@ -135,6 +135,45 @@ test "a setting that lost its indent is reported, even if the piece below it has
     == "4: no piece below uses this `waste`; indent it if it's for the one above"
 }
 
+// A line that gives a setting, or a collar with some settings of its own.
+type Step = margin(Keyword) | collar(List<Keyword>)
+type Keyword = bar | neutral | waste
+type Steps = List<Step> where it.size <= 8
+
+// Each number gives a different value, and none gives a default.
+fn Keyword.line(self, number: Int) -> Text {
+  match self {
+    :bar => "bar round {number}\n"
+    :neutral => "neutral {number}/100\n"
+    :waste => "waste {number}\n"
+  }
+}
+
+fn Step.text(self, number: Int) -> Text {
+  match self {
+    :margin(keyword) => keyword.line(number)
+    :collar(own) => {
+      lines = Keyword.all.filter(keyword => own.has(keyword)).map(keyword => keyword.line(number))
+      (["collar\n", "around 20x10\n"] + lines).join("  ")
+    }
+  }
+}
+
+test "a job is accepted only if each setting below a piece makes a difference" (steps: Steps) {
+  parts = List.filled_by(steps.size, at => steps[at].text(at + 1))
+  parsed = parse(band + parts.join("")) catch mistake {
+    expect mistake.message.starts_with("no piece below uses this")
+    return
+  }
+
+  for at, step in steps {
+    if step is not :margin(_) { continue }
+    var changed = copy parts
+    changed[at] = step.text(40)
+    expect parse(band + changed.join("")) != parsed
+  }
+}
+
 // Each digit that follows an @ is a length in inches.
 const every_length = """
   bar flat @2x@1
