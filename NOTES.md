@@ -11,9 +11,6 @@
   `Finished` follows the slant, and so counts a taper as a little longer than it's written.
 - **Which line of a shape do its dimensions describe?** The inside face, which lies on the jig or on
   the bundle. If they described the neutral axis, it couldn't follow the thickness through a taper.
-- **Is a setting ignored (rule 6) if every piece below it has its own?** It's taken as replaced, and
-  isn't a mistake. But a `waste` that was meant for the piece above, and wasn't indented, then goes
-  unnoticed.
 - **May a gap be the whole side of a bundle with sharp corners?** It's accepted, as an open clip,
   though a round collar whose gap is as wide as its bundle is refused since it would fall off.
 
@@ -30,7 +27,8 @@
 ## Other rules
 - If any piece is refused, every refused piece gets a reason, and no cut list is printed.
 - A mistake in the job stops it at the first one found. An unknown or repeated line is a mistake, and
-  so is a setting with no piece between it and the next of its kind or the end, or a job with no pieces.
+  so is a setting that no piece uses, or a job with no pieces. But a setting above the first piece
+  is a default, which every piece may replace with its own.
 - A taper is straight-sided, and keeps the bar's outline: on round bar its tip is round or oval. It
   may run on past a spiral or round a corner.
 - A taper may spread wider than the bar, if on the whole the metal lengthens. Upsetting isn't supported.

@@ -51,6 +51,29 @@ fn Choices.over(self, earlier: Choices) -> Choices {
   }
 }
 
+// Leaves out the first entry's settings that no piece would use, since those are mistakes.
+fn used_settings(entries: [Entry]) -> Choices {
+  above = entries[0].above
+  Choices {
+    stock: if is_used(entries, given => given.stock is not none) { above.stock } else { none },
+    neutral: if is_used(entries, given => given.neutral is not none) {
+      above.neutral
+    } else {
+      none
+    },
+    waste: if is_used(entries, given => given.waste is not none) { above.waste } else { none },
+  }
+}
+
+fn is_used(entries: [Entry], has_setting: fn(Choices) -> Bool) -> Bool {
+  for index, entry in entries {
+    if index > 0 and has_setting(entry.above) { return false }
+    if not has_setting(entry.own) { return true }
+  }
+
+  false
+}
+
 fn Wedge.line(self, stock: Stock) -> Text {
   if self is :plain { "  taper none\n" } else { "  taper {@length} to {stock.width}x0\n" }
 }
@@ -129,7 +152,12 @@ test "a job's list is the one that's worked out by hand" (
   var text = "units {unit.symbol}\n", pieces = List<Expected>()
   var settings = Choices { stock: none, neutral: none, waste: none }
   for index, entry in entries {
-    above = if index == 0 { Choices { ..entry.above, stock: first_stock } } else { entry.above }
+    above = if index == 0 {
+      Choices { ..entry.above, stock: first_stock }
+    } else {
+      used_settings(entries[index..])
+    }
+
     settings = above.over(settings)
     chosen = entry.own.over(settings)
     stock = chosen.stock else panic("the first setting has a bar")

@@ -111,6 +111,7 @@ fn from_blocks(written: [Block]) -> Job {
   var unit = Unit.millimetre, settings = Settings {}, items = List<Item>()
 
   // A setting that reaches no piece was probably meant for the piece above it, so it's a mistake.
+  // Those above the first piece are the job's defaults, which every piece may replace.
   var unused = List<Line>()
 
   for index, block in written {
@@ -129,8 +130,9 @@ fn from_blocks(written: [Block]) -> Job {
 
     head = block.head
     if Kind.all.first_where(kind => kind.word == head.keyword) is some(kind) {
+      if items.is_empty() { unused.clear() }
+      unused.retain(setting => block.lines.any(own => own.keyword == setting.keyword))
       items.push(block.item(kind, unit, settings))
-      unused.clear()
       continue
     }
 

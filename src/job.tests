@@ -135,6 +135,13 @@ test "a setting that lost its indent is reported, even if the piece below it has
     == "4: no piece below uses this `waste`; indent it if it's for the one above"
 }
 
+test "a setting may pass over a piece that has its own, and a default needn't be used" {
+  own = "collar\n  around 20x10\n  waste 1\n"
+  parsed = parse(band + "waste 3\n" + own + "collar\n  around 20x10")
+  expect parsed.items.map(item => item.piece.waste.length) == [0, mm, 3 * mm]
+  expect parse("bar square 6\nwaste 3\n" + own).items[0].piece.waste.length == mm
+}
+
 // A line that gives a setting, or a collar with some settings of its own.
 type Step = margin(Keyword) | collar(List<Keyword>)
 type Keyword = bar | neutral | waste
