@@ -99,6 +99,12 @@ test "collars that can't be made are refused" {
   }) fails :taper_does_not_thin(_)
 }
 
+test "a gap that's the whole side of a bundle with sharp corners lets the bundle out" {
+  bundle = collar.Bundle.rectangle(20 * mm, 10 * mm, 0)
+  expect finished_mm(collar_around(bundle, gap: 20 * mm)) fails :gap_lets_bundle_out
+  expect finished_mm(collar_around(bundle, gap: 20 * mm - 1)) succeeds
+}
+
 // Each size is tiny, ordinary or as large as it can be.
 table Scale  | length: units.PositiveLength {
   nanometre  | 1
