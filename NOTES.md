@@ -11,8 +11,6 @@
   `Finished` follows the slant, and so counts a taper as a little longer than it's written.
 - **Which line of a shape do its dimensions describe?** The inside face, which lies on the jig or on
   the bundle. If they described the neutral axis, it couldn't follow the thickness through a taper.
-- **May a gap be the whole side of a bundle with sharp corners?** It's accepted, as an open clip,
-  though a round collar whose gap is as wide as its bundle is refused since it would fall off.
 
 ## Rules that must always hold
 1. My blank is never short: it holds all the metal of the finished piece, and my waste allowance.

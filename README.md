@@ -73,8 +73,8 @@ to see that it's used or refused.
 - It's measured with its own shape, thickness, neutral axis and tapers, and the result is rounded up.
 - A taper is refused if it's no longer than the distance that the axis moves across the bar, and no
   other is called too short.
-- A collar's shape is accepted just if its corners fit the bundle, and its gap fits the joint's side
-  or is narrower than a round bundle.
+- A collar's shape is accepted just if its corners fit the bundle, and its gap is narrower than the
+  bundle and fits the flat of the joint's side.
 - A collar's inside face is convex and goes round at most once. On a round bundle that relies on the
   range of an arcsine, which is checked on every call.
 - A scroll isn't planned unless the search for collisions has passed it.

@@ -40,9 +40,10 @@ pub spec fn is_at_most_one_lap(face: [Arc]) -> Bool {
 
 pub fn Collar.face(self) -> List<Arc> {
   // A collar is refused just if its corners don't fit on the bundle, or its ends wouldn't lie on
-  // the joint's side, or a round bundle could drop out between them.
+  // the joint's side, or the bundle could drop out between them.
   claim succeeds == match @bundle {
-    :rectangle(width, height, corner) => 2 * corner <= height and 2 * corner + @gap <= width
+    :rectangle(width, height, corner) =>
+      2 * corner <= height and 2 * corner + @gap <= width and @gap < width
     :circle(diameter) => @gap < diameter
   }
 
@@ -62,6 +63,7 @@ fn around_rectangle(width: Length, height: Length, radius: Length, gap: Length) 
   if 2 * radius > min(width, height) { fail Refusal.corner_too_large }
   flat = width - 2 * radius
   if gap > flat { fail Refusal.gap_past_corners(flat) }
+  if gap >= width { fail Refusal.gap_lets_bundle_out }
 
   end = Arc { length: F64(flat - gap) / 2.0, turn: 0.0 }
   corner = Arc { length: F64(radius) * pi / 2.0, turn: pi / 2.0 }

@@ -77,9 +77,16 @@ fn compare(strip: Strip, stations: [Station], lines: [Text]) -> Refusal? {
   refused
 }
 
+// Only rounded corners can hold a bundle in when the gap is all of its flat side.
+fn Rectangle.compare(self, strip: Strip) -> Refusal? {
+  if @corner > 0 or @gap < 100 { return compare(strip, @stations(), @lines()) }
+  expect strip.piece(@lines().map(line => line[..])).plan(:millimetre) fails :gap_lets_bundle_out
+  :gap_lets_bundle_out
+}
+
 test "a collar on a rectangular bundle agrees with the model" (strip: Strip, bundle: Rectangle) {
   set_time_limit(120s)
-  _ = compare(strip, bundle.stations(), bundle.lines())
+  _ = bundle.compare(strip)
 }
 
 test "a collar on a round bundle agrees with the model" (strip: Strip, bundle: Circle) {
@@ -90,10 +97,11 @@ test "a collar on a round bundle agrees with the model" (strip: Strip, bundle: C
 const plain = Strip { thickness: 12, neutral: 70, first: none, second: none }
 
 test "a taper may end before a corner, in it or past it, at either end" {
-  bundle = Rectangle { width: 50, height: 30, corner: each(0, 60, 100), gap: each(0, 50, 100) }
+  bundle = Rectangle { width: 50, height: 30, corner: each(0, 60, 100), gap: each(0, 50, 99, 100) }
   end = End { length: each(20, 28, 45, 75), tip_width: 50, tip_thickness: each(0, 40) }
   strip = each(Strip { ..plain, first: end }, Strip { ..plain, second: end })
-  expect compare(strip, bundle.stations(), bundle.lines()) is none
+  is_open = bundle.corner == 0 and bundle.gap == 100
+  expect bundle.compare(strip) == if is_open { Refusal.gap_lets_bundle_out } else { none }
 }
 
 test "two tapers may take up a whole collar, and no more" {
