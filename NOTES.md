@@ -11,6 +11,13 @@
   `Finished` follows the slant, and so counts a taper as a little longer than it's written.
 - **Which line of a shape do its dimensions describe?** The inside face, which lies on the jig or on
   the bundle. If they described the neutral axis, it couldn't follow the thickness through a taper.
+- **Should a fishtail be judged as a whole, or at its fattest?** As a whole, with straight sides. So
+  `taper 50 to 75x0` on 20x6 is accepted, though part way along it has over a quarter more section than
+  the bar. `taper 50 to 30x2` on 10 square is refused, though it could be forged with hollow sides.
+- **Should a very blunt taper be refused?** It is, as `taper 5 to 0` is on a 10 mm bar, though it
+  could be measured. The limit moves with `neutral`.
+- **May a gap reach into a bundle's rounded corners?** It's refused. So `around 20x20 corner 10` can
+  have no gap, though `around round 20` can.
 
 ## Rules that must always hold
 1. My blank is never short: it holds all the metal of the finished piece, and my waste allowance.

@@ -65,9 +65,9 @@ gives a C or an S ends that differ.
   else the last ones above it, read in the job's unit. An indented line goes to the piece above it.
 - A length that's accepted is within half a nanometre of the number that you wrote.
 
-Only tested: splitting the file into lines and words, which word of a line is which size, a piece's
-name, shape and tapers, and reporting mistakes. Every kind of line is tried on every kind of piece,
-to see that it's used or refused.
+Only tested: splitting the file into lines and words, what the words of a line mean, a piece's name,
+shape and tapers, and reporting mistakes. Every kind of line is tried on every kind of piece, to see
+that it's used or refused, and so are generated runs of settings between pieces.
 
 **Measuring a piece.** Proved:
 - It's measured with its own shape, thickness, neutral axis and tapers, and the result is rounded up.
@@ -82,9 +82,10 @@ to see that it's used or refused.
 Only tested: the measuring and that search, which use floats, the other refusals, and that a bar on
 such a collar's face can't meet itself. Textbook formulas check some cases. A separate slow model
 checks generated single, C and S scrolls and both kinds of collar, with a taper at either end or both,
-to 0.01 mm in length and 0.05 mm in clearance. That includes scrolls that only just collide, and
-tapers that run round corners. The model goes up to about 3.5 turns, a radius of 180 mm and a
-thickness of 12 mm. Larger pieces have only a few worked cases, and a test that they don't crash.
+to 0.01 mm in length and stock, and 0.05 mm in clearance. That includes scrolls that only just
+collide, and tapers that run round corners. The model goes up to about 3.5 turns, a radius of 180 mm
+and a thickness of 12 mm. Larger pieces have only a few worked cases, a test that thinning an end
+never lengthens the blank, and one that they don't crash.
 
 **Working out the blank.** Proved, given the length that was measured for the untapered part:
 - The blank holds all of the piece's metal and its waste allowance. A blank one rounding step and
@@ -94,14 +95,15 @@ thickness of 12 mm. Larger pieces have only a few worked cases, and a test that 
   each end holds that end's taper, to the nanometre.
 
 **Printing the list.** Proved:
-- There's a list just if every piece can be made. Otherwise nothing goes to standard output.
+- If any piece is refused, nothing goes to standard output. Otherwise a list is made.
 - Each piece has one row, in the one table for its bar, with its own count and name.
 - The number in `Cut` is exactly the length of that piece's blank, and `Finished` is within 0.05 mm
   or 1/64 in of its measured length. Each taper has a note, made from its own end's stock.
 - A table's totals are the sums of its rows, and together they cover the whole job.
 - When a job is run and the exit code is 0, what was printed is the list for the text that was read.
 
-Only tested: lining up the columns, joining the tables, and the wording of a bar's name, a note and a
-reason. Whole lists for generated jobs of collars are compared with ones worked out by formula.
+Only tested: that all of those rows and tables reach the printed text, lining up the columns, and the
+wording of a bar's name, a note and a reason. Whole lists for generated jobs of collars are compared
+with ones worked out by formula.
 
 Apart from working out the blank, the proofs are about runs that finish. They don't rule out a crash.
