@@ -1,23 +1,14 @@
 # Notes
 
 ## Open questions
-- **What is the finished piece's volume when the neutral axis isn't at mid-thickness?** It's taken
-  as the volume of the straight bar before bending, whose cross sections keep their spacing at the
-  neutral axis. So a bar with no taper needs a blank exactly as long as its neutral axis. The other
-  reading, in which the bar keeps its full thickness round a bend, would make the smith's setting
-  change nothing.
-- **Is a taper's length measured along the bar, or along the neutral axis, which slants in it?** Along
-  the bar, as with a rule at the anvil, so a point takes a third of its length and a wedge a half.
-  `Finished` follows the slant, and so counts a taper as a little longer than it's written.
-- **Which line of a shape do its dimensions describe?** The inside face, which lies on the jig or on
-  the bundle. If they described the neutral axis, it couldn't follow the thickness through a taper.
-- **Should a fishtail be judged as a whole, or at its fattest?** As a whole, with straight sides. So
-  `taper 50 to 75x0` on 20x6 is accepted, though part way along it has over a quarter more section than
-  the bar. `taper 50 to 30x2` on 10 square is refused, though it could be forged with hollow sides.
-- **Should a very blunt taper be refused?** It is, as `taper 5 to 0` is on a 10 mm bar, though it
-  could be measured. The limit moves with `neutral`.
-- **May a gap reach into a bundle's rounded corners?** It's refused. So `around 20x20 corner 10` can
-  have no gap, though `around round 20` can.
+- **Is an opening compared with the scroll's own size, or with its `overall` note?** With its own
+  size. That matters only if the opening isn't a whole number of marks: a scroll that's 300.03 long
+  fits `fit length 300.05`, and its note, being rounded up, says 300.1.
+- **Which reason comes first, if a fitted scroll can't be made and is too long as well?** Both are
+  given, the usual one first. But if no radius is low enough, it's only called too high, since
+  spirals of one mark never open.
+- **Which radius is fitted, if several meet the rule?** Any one of them. Rounding the other radii or
+  the straight can make a scroll a little lower when its outer radius is a mark larger.
 
 ## Rules that must always hold
 1. My blank is never short: it holds all the metal of the finished piece, and my waste allowance.
@@ -28,20 +19,37 @@
 5. I'm never given a length for a shape that can't be made. I'm told why it can't.
 6. Nothing that I wrote is ignored: every piece is on the cut list once, under its own bar, and the
    totals add up.
+7. A fitted scroll is never longer or higher than the opening that I gave.
+8. If I write its printed spirals and straight into the job in place of fitting, I get the same cut,
+   finished length and overall size.
 
 ## Other rules
+- A piece's volume is that of the straight bar before bending, whose cross sections keep their spacing
+  at the neutral axis. So a bar with no taper needs a blank exactly as long as its neutral axis,
+  wherever that is.
+- A taper's length is measured along the bar, so a point takes a third of its length and a wedge a
+  half. `Finished` follows the axis's slant, and so counts a taper as a little longer than it's written.
 - If any piece is refused, every refused piece gets a reason, and no cut list is printed.
 - A mistake in the job stops it at the first one found. An unknown or repeated line is a mistake, and
   so is a setting that no piece uses, or a job with no pieces. But a setting above the first piece
   is a default, which every piece may replace with its own.
 - A taper is straight-sided, and keeps the bar's outline: on round bar its tip is round or oval. It
   may run on past a spiral or round a corner.
-- A taper may spread wider than the bar, if on the whole the metal lengthens. Upsetting isn't supported.
-- A taper is refused if it's no longer than the distance that the neutral axis moves across the bar in
-  it, or if the tapers together are longer than the piece.
+- A piece is refused if its tapers together are longer than it is.
 - A taper that runs on into a scroll's straight leaves its own end's inside face flat, even on an S.
 - Any overlap is a collision, down to about 1/100,000 of the scroll's radius. So Archimedean coils need
   a pitch a little more than the bar's thickness.
+- Every scroll, C and S has its overall length and height as its last note, rounded up to a mark of
+  0.1 mm or 1/32 in. The length runs along the straight, or for an S between the spirals' centres.
+  Sizes are as fine as collisions are.
+- `fit length` gives the straight, and `fit height` the first spiral's outer radius, in whole marks:
+  the scroll fits, and with one mark more it wouldn't. The other radii keep their proportions, to the
+  nearest mark. With both, each radius is judged with its own fitted straight.
+- Only the fitted shape is judged, except that a pattern has to open. Spirals that fill the height are
+  never shrunk to make the length fit.
+- `fit` on a collar or at the margin is a mistake, and so are a size of 0, the same `fit` twice, and
+  `fit length` with `straight`.
+- A gap that's as wide as its bundle is refused.
 - No bend is too tight, since the bar is hot. A collar's corners are sharp inside unless it says otherwise.
 - A percentage of waste is of the finished piece's metal, and not of the fixed allowance. A piece's own
   `waste` replaces the job's. The length to draw out for a taper includes no waste.
@@ -50,3 +58,4 @@
 - Lengths are read to the nearest nanometre, and other numbers to the nearest millionth.
 - To keep the arithmetic exact and memory bounded, a length or a piece's untapered part is at most a
   kilometre, a spiral has at most 1,000 turns, a count is at most 1,000,000, and waste at most 100%.
+  So a scroll is refused if a radius or its straight would have to reach a kilometre to fill its opening.

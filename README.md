@@ -58,6 +58,16 @@ One `taper` is for a plain scroll's tip, and for both ends of any other piece. G
 the other end, and write `taper none` for an end that has none. In the same way, a second `spiral`
 gives a C or an S ends that differ.
 
+## Limits
+
+- A fishtail is judged as a whole, with straight sides: it may spread wider than the bar, if on the
+  whole the metal lengthens. So `taper 50 to 75x0` on 20x6 is accepted, though part way along it has
+  more section than the bar, and `taper 50 to 30x2` on 10 square is refused. Upsetting isn't supported.
+- A very blunt taper is refused, as `taper 5 to 0` is on a 10 mm bar. It has to be longer than the
+  distance that the neutral axis moves across the bar in it, so the limit moves with `neutral`.
+- A collar's gap can't reach into its bundle's rounded corners. So `around 20x20 corner 10` can have
+  no gap, though `around round 20` can.
+
 ## What's proved, and what's tested
 
 **Reading the job.** Proved:
