@@ -24,9 +24,14 @@ prints this cut list:
     Qty    Cut  Finished  Piece
       2  344.5     361.1  scroll Finial
                             first end: draw 60 out to 80, ending at 30x1.5
+                            overall 167.4x81.2
 
 So cut each blank 344.5 long, mark 60 from one end, and forge that out to 80. `Cut` includes the
 waste, and is rounded up to 0.5 mm or 1/32 in. `Finished` is the length of the neutral axis.
+
+`overall` is the length and height of the smallest rectangle that holds a scroll, seen from the side,
+rounded up to a mark of 0.1 mm or 1/32 in. Its length runs along the straight, or for an S, along the
+line between the spirals' centres.
 
 It exits with 1 if a piece can't be made, 2 if the job can't be read, and 3 if the list can't be written.
 

@@ -2,6 +2,7 @@
 import unicode
 import ./bar { Bar, Taper }
 import ./blank { is_enough, marks_tapers }
+import ./drawing { Extent }
 import ./job { Item, Job }
 import ./piece { Plan }
 import ./units { Length, Unit }
@@ -186,13 +187,28 @@ fn Row.cells(self, unit: Unit) -> List<List<Text>> {
     and (@plan.blank.cut % unit.cut_step != 0 or units.is_exactly(cut, unit.size, @plan.blank.cut))
     and units.is_close_to(finished, unit.size, @plan.finished, unit.shown_step)
     and name == @item.name
-  claim result[1..] == taper_notes(self, unit).map(note => note_cells(note))
+  claim result[1..] == @notes(unit).map(note => note_cells(note))
 
   finished = unit.show_rounded(@plan.finished)
   var cells: List<List<Text>> = [
     ["{@item.count}", unit.show(@plan.blank.cut), finished, @item.name],
   ]
-  cells + taper_notes(self, unit).map(note => note_cells(note))
+  cells + @notes(unit).map(note => note_cells(note))
+}
+
+fn Row.notes(self, unit: Unit) -> List<Text> {
+  // The taper notes come first, and a scroll's size comes last.
+  spec tapers = taper_notes(self, unit)
+  claim result.size >= tapers.size and result[..tapers.size] == tapers
+  claim if @plan.overall is some(size) { result.last() == overall_note(size, unit) }
+
+  var notes = taper_notes(self, unit)
+  if @plan.overall is some(size) { notes.push(overall_note(size, unit)) }
+  notes
+}
+
+fn overall_note(size: Extent, unit: Unit) -> Text {
+  "overall {unit.show_rounded_up(size.length)}x{unit.show_rounded_up(size.height)}"
 }
 
 // The number that the smith cuts to is never short of the piece's metal and its own waste.

@@ -3,12 +3,16 @@
 // Each stretch is drawn as a four-sided slice of the bar, so a bend has to come as many short arcs.
 import math { pi }
 import ./axis { Stretch }
+import ./units
 
 pub data Point { x: F64, y: F64 }
 
 // The first two corners are where the inside face starts and ends. How far the bar has turned
 // counts bends to either side as positive.
 pub data Slice { corners: [Point; 4], turned_before: F64, turned_after: F64 }
+
+// The sides of a rectangle, to the nearest nanometre.
+pub data Extent { length: Size, height: Size }
 
 pub fn Point.lowest(self, other: Point) -> Point {
   Point { x: min(@x, other.x), y: min(@y, other.y) }
@@ -18,7 +22,7 @@ pub fn Point.highest(self, other: Point) -> Point {
   Point { x: max(@x, other.x), y: max(@y, other.y) }
 }
 
-fn Point.moved(self, heading: F64, distance: F64) -> Point {
+pub fn Point.moved(self, heading: F64, distance: F64) -> Point {
   Point { x: @x + distance * heading.cos(), y: @y + distance * heading.sin() }
 }
 
@@ -61,4 +65,26 @@ fn governing_turn(stretch: Stretch, later: [Stretch]) -> F64 {
   } else {
     stretch.arc.turn
   }
+}
+
+// Returns the smallest rectangle that holds the slices, and whose length runs along `heading`.
+pub fn extent(slices: [Slice], heading: F64) -> Extent {
+  (cos, sin) = (heading.cos(), heading.sin())
+
+  // The bar starts at the origin, so that's always inside.
+  var low = Point { x: 0.0, y: 0.0 }, high = low
+  for slice in slices {
+    for corner in slice.corners {
+      turned = Point { x: corner.x * cos + corner.y * sin, y: corner.y * cos - corner.x * sin }
+      low = low.lowest(turned)
+      high = high.highest(turned)
+    }
+  }
+
+  Extent { length: nanometres(high.x - low.x), height: nanometres(high.y - low.y) }
+}
+
+fn nanometres(distance: F64) -> Size {
+  distance.round().to_int(0, 10 * units.max_length)
+    else panic("no radius, straight or thickness is over a kilometre")
 }

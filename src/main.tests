@@ -138,3 +138,37 @@ test "each refusal gives its own reason" with scenarios {
     expect answer.stderr.contains("can't be made: {piece.reason}")
   })
 }
+
+fn expect_list(input: Str, stdout: Str) {
+  with_tool(() => {
+    expect run_command("", input: input) == CommandResult { stdout: stdout + "\n" }
+  })
+}
+
+test "each scroll's last note is its overall size, and a collar has none" with scenarios {
+  input = """
+    bar flat 20x6
+    waste 3
+    scroll Finial
+      count 2
+      spiral log from 6 to 46 turns 1.75
+      straight 120
+      taper 80 to 30x1.5
+    s-scroll Brace
+      spiral archimedean from 12 to 60 turns 2
+      straight 90
+    collar Band
+      around 20x12
+    """
+  list = """
+    Flat 20 x 6 mm: 4 blanks, 1862 mm total
+    Qty    Cut  Finished  Piece
+      2  347.5     364.4  scroll Finial
+                            first end: draw 60 out to 80, ending at 30x1.5
+                            overall 168.2x82.6
+      1   1081    1077.7  s-scroll Brace
+                            overall 272.1x124.9
+      1     86      82.8  collar Band
+    """
+  expect_list(input, list)
+}

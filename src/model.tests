@@ -123,7 +123,10 @@ pub fn Strip.measured(self, stations: [Station], reversal: (Int, Int)? = none) -
 }
 
 // Returns the parts that would meet if the bar were larger all over by `margin`, or smaller.
-pub fn Measured.meetings(self, margin: F64) -> Set<(Int, Int)> {
+pub fn Measured.meetings(self, margin: F64) -> Set<(Int, Int)> { outline.crossings(@ribs(margin)) }
+
+// Returns a rib for each station.
+pub fn Measured.ribs(self, margin: F64) -> List<Rib> {
   var ribs = @sections.map(section => {
     station = section.station
     at = toward(station.at, station.ahead(), margin * (2.0 * section.progress - 1.0))
@@ -138,7 +141,7 @@ pub fn Measured.meetings(self, margin: F64) -> Set<(Int, Int)> {
   })
 
   if @pivot is some(pivot) { outline.turn_over(edit ribs, pivot) }
-  outline.crossings(ribs)
+  ribs
 }
 
 // Lengths have to agree to 0.01 mm, and collisions to 0.05 mm, which is this much on each part.

@@ -18,10 +18,21 @@ pub fn turn_over(edit ribs: [Rib], pivot: Int) {
   }
 }
 
-fn Rib.reflect(self, point: Point) -> Point {
+pub fn Rib.reflect(self, point: Point) -> Point {
   across = toward(@right, @left, -1.0)
   share = dot(toward(point, @left, -1.0), across) / dot(across, across)
   toward(point, across, 1.0 - 2.0 * share)
+}
+
+// Returns how far the ribs reach from end to end, in the direction of `way`.
+pub fn span(ribs: [Rib], way: Point) -> F64 {
+  var least = F64.infinity(), most = -F64.infinity()
+  for rib in ribs {
+    least = min(least, min(dot(rib.left, way), dot(rib.right, way)))
+    most = max(most, max(dot(rib.left, way), dot(rib.right, way)))
+  }
+
+  (most - least) / distance(way, (0.0, 0.0))
 }
 
 // The edge of a part runs along both its faces, and across both its ends.

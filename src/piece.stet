@@ -3,6 +3,7 @@ import ./axis { Arc, Neutral }
 import ./bar { Bar, Taper }
 import ./blank { Blank, Forging, Waste }
 import ./collar { Collar }
+import ./drawing { Extent }
 import ./refusal { Refusal }
 import ./scroll { Scroll }
 import ./units { Length, Unit }
@@ -18,8 +19,8 @@ pub data Piece {
   waste: Waste = Waste {},
 }
 
-// `finished` is the length of the neutral axis.
-pub data Plan { forging: Forging, finished: Size, blank: Blank }
+// `finished` is the length of the neutral axis. Only a scroll has an `overall` size.
+pub data Plan { forging: Forging, finished: Size, blank: Blank, overall: Extent? }
 
 pub fn Piece.plan(self, unit: Unit) -> Plan {
   // The blank is for this piece's own bar, tapers and waste. It's enough, and hardly more.
@@ -60,13 +61,16 @@ pub fn Piece.plan(self, unit: Unit) -> Plan {
   finished = measured.length.ceil().to_int(0, 4 * units.max_length)
     else panic("each taper adds less than a kilometre and a half")
 
-  match @shape {
-    :scroll(_) => scroll.check_clearance(measured.stretches)
-    :collar(_) => {}
+  overall: Extent? = match @shape {
+    :scroll(coil) => {
+      scroll.check_clearance(measured.stretches)
+      coil.overall(measured.stretches)
+    }
+    :collar(_) => none
   }
 
   forging = Forging { bar: @bar, plain, first_taper: @first_taper, second_taper: @second_taper }
-  Plan { forging, finished, blank: blank.blank_for(forging, @waste, unit.cut_step) }
+  Plan { forging, finished, blank: blank.blank_for(forging, @waste, unit.cut_step), overall }
 }
 
 fn Shape.face(self) -> List<Arc> {

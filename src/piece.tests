@@ -168,4 +168,5 @@ test "pieces of extreme sizes are planned or refused" (extremes: Extremes) {
 
   expect plan.finished >= taper_length
   expect plan.blank.cut > 0
+  expect (plan.overall is none) == (shape is :collar(_))
 }

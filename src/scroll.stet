@@ -1,6 +1,8 @@
-// The inside face of a scroll, which lies on the jig, and whether a bar fits along it.
+// The inside face of a scroll, which lies on the jig, whether a bar fits along it, and how large
+// it comes out.
 import math { tau }
 import ./axis { Arc, Stretch }
+import ./drawing { Extent }
 import ./overlap
 import ./refusal { Refusal }
 import ./units { Length, PositiveLength, million }
@@ -52,6 +54,25 @@ pub fn check_clearance(stretches: [Stretch]) {
   fail Refusal.spirals_meet
 }
 
+// Returns the size of the bar that's laid along this scroll's face. Its length runs along the
+// straight, or for an S, from one spiral's centre to the other's.
+pub fn Scroll.overall(self, stretches: [Stretch]) -> Extent {
+  slices = drawing.draw(stretches)
+  first_flat = stretches.find_where(stretch => stretch.arc.turn == 0.0)
+    else panic("a scroll's face has a straight")
+  along_straight = slices[first_flat].turned_before
+  :s_spiral(far) = @far_end else return drawing.extent(slices, along_straight)
+
+  // The inside face changes sides on the straight, so each centre is found from its own spiral.
+  last_flat = stretches.find_last_where(stretch => stretch.arc.turn == 0.0)
+    else panic("a scroll's face has a straight")
+  near_end = slices[first_flat - 1].corners[1]
+  far_start = slices[last_flat + 1].corners[0]
+  from = near_end.moved(along_straight - @spiral.outer_slant(), -F64(@spiral.outer))
+  to = far_start.moved(along_straight - far.outer_slant(), F64(far.outer))
+  drawing.extent(slices, (to.y - from.y).atan2(to.x - from.x))
+}
+
 fn Spiral.arcs(self) -> List<Arc> {
   if @outer <= @eye { fail Refusal.spiral_does_not_open }
 
@@ -72,6 +93,16 @@ fn Spiral.arcs(self) -> List<Arc> {
 }
 
 fn Spiral.sweep(self) -> F64 { tau * F64(@turns) / F64(million) }
+
+// This is `@at(1.0).slant()`, but a second caller of those stops `arcs` from being vectorized.
+fn Spiral.outer_slant(self) -> F64 {
+  growth = match @growth {
+    :logarithmic => (F64(@outer) / F64(@eye)).ln()
+    :archimedean => F64(@outer - @eye) / F64(@outer)
+  }
+
+  @sweep().atan2(growth)
+}
 
 // A place on a spiral: its radius, and how much that grows for each radian.
 data Polar { radius: F64, rise: F64 }

@@ -97,3 +97,24 @@ test "the second spiral is checked as the first is" {
   far_end = each(FarEnd.c_spiral(tight), FarEnd.s_spiral(tight))
   expect finished_mm(Scroll { spiral: open, straight: 200 * mm, far_end }) fails :coils_meet
 }
+
+fn has_size(shape: Scroll, length: F64, height: F64) -> Bool {
+  size = Piece { bar: flat, shape: :scroll(shape) }.plan(:millimetre).overall else return false
+  (F64(size.length) / 1e6).is_near(length, 0.005)
+    and (F64(size.height) / 1e6).is_near(height, 0.005)
+}
+
+test "scrolls whose ends are half circles have the sizes that are worked out by hand" {
+  // The outer face of each end has a radius of 26.
+  hook = spiral_mm(each(Growth.all), 20.0, 20.001, 0.5)
+  expect has_size(Scroll { spiral: hook }, 26.0, 52.0)
+  expect has_size(Scroll { spiral: hook, straight: 100 * mm }, 126.0, 52.0)
+  expect has_size(
+    Scroll { spiral: hook, straight: 100 * mm, far_end: :c_spiral(hook) },
+    152.0,
+    52.0,
+  )
+
+  // With no straight, an S's centres are 46 apart, square to the straight.
+  expect has_size(Scroll { spiral: hook, far_end: :s_spiral(hook) }, 98.0, 52.0)
+}

@@ -1,6 +1,6 @@
 // Generates single, C and S scrolls, and compares each with the slow model.
 import math { tau }
-import ./model { End, NeutralPercent, Station, Strip, Thickness, doubt }
+import ./model { End, Measured, NeutralPercent, Station, Strip, Thickness, doubt }
 import ./outline { Point, distance, dot, toward }
 import ./piece { Piece }
 import ./refusal { Refusal }
@@ -125,7 +125,11 @@ fn compare(sample: Sample) -> Refusal? {
   straight_start = stations.count(station => station.part == first_coil) - 1
   straight = (straight_start, straight_start + 10 * sample.straight)
   measured = sample.strip().measured(stations, if sample.far is :s(_) { straight } else { none })
-  refused = try measured.compare(sample.piece())
+  refused = measured.compare(sample.piece()) else {
+    compare_size(sample, measured, stations[straight.0], stations[straight.1])
+    return none
+  }
+
   if refused is :tapers_too_long { return refused }
 
   met = measured.meetings(doubt)
@@ -142,6 +146,27 @@ fn compare(sample: Sample) -> Refusal? {
   }
 
   refused
+}
+
+// `start` and `end` are the ends of the straight.
+fn compare_size(sample: Sample, measured: Measured, start: Station, end: Station) {
+  ribs = measured.ribs(0.0)
+  way = match sample.far {
+    :tail | :c(_) => start.ahead()
+
+    // Each coil is plotted around the origin, and the first one stays there.
+    :s(far) => {
+      outer_end = far.stations().last() else panic("a coil has stations")
+      centre = mirrored(toward((0.0, 0.0), outer_end.at, -1.0), outer_end, end, origin: end.at)
+      ribs[measured.pivot else panic("an S has a pivot")].reflect(centre)
+    }
+  }
+
+  size = sample.piece().plan(:millimetre).overall else panic("a scroll has a size")
+
+  // A steep taper's shoulder may stick out between two ribs, as it may in a collision.
+  expect -0.01 < F64(size.length) / 1e6 - outline.span(ribs, way) < 2.0 * doubt
+  expect -0.01 < F64(size.height) / 1e6 - outline.span(ribs, (-way.1, way.0)) < 2.0 * doubt
 }
 
 test "a scroll with a tapered tip agrees with the model" (sample: Sample, tip: End) {

@@ -12,7 +12,8 @@ pub type PositiveLength = Int where 1 <= it <= max_length
 // Fractions, such as a count of turns or a share of waste, are kept as whole millionths.
 pub const million = 1_000_000
 
-// Blanks are rounded up to a `cut_step`. Other measurements are shown to the nearest `shown_step`.
+// Blanks are rounded up to a `cut_step`. Other measurements are shown in whole marks, which are a
+// `shown_step` apart.
 pub table Unit | symbol: Str | size: PositiveLength | cut_step: PositiveLength
     | shown_step: PositiveLength {
   millimetre | "mm" | 1_000_000  | 500_000 | 100_000
@@ -142,4 +143,11 @@ pub fn Unit.show_rounded(self, nanometres: Size) -> Text {
   claim is_close_to(result, @size, nanometres, step: @shown_step)
 
   @show((nanometres + @shown_step / 2) / @shown_step * @shown_step)
+}
+
+// Writes a size as the first mark that's no smaller.
+pub fn Unit.show_rounded_up(self, nanometres: Size) -> Text {
+  claim is_exactly(result, @size, nanometres.ceil_div(@shown_step) * @shown_step)
+
+  @show(nanometres.ceil_div(@shown_step) * @shown_step)
 }

@@ -44,6 +44,12 @@ test "lengths are written as a smith would write them" {
   expect Unit.inch.show_rounded(25_000_000) == "31/32"
 }
 
+test "a size is rounded up to a mark, unless it's on one" {
+  expect Unit.millimetre.show_rounded_up(89_800_001) == "89.9"
+  expect Unit.millimetre.show_rounded_up(90_000_000) == "90"
+  expect Unit.inch.show_rounded_up(25_400_001) == "1-1/32"
+}
+
 test "a length reads back as it was written" (unit: Unit, length: Length) {
   expect unit.parse(unit.show(length)) == length
 }
