@@ -23,26 +23,37 @@ pub fn Point.highest(self, other: Point) -> Point {
 }
 
 pub fn Point.moved(self, heading: F64, distance: F64) -> Point {
-  Point { x: @x + distance * heading.cos(), y: @y + distance * heading.sin() }
+  @along(direction(heading), distance)
+}
+
+fn direction(heading: F64) -> Point { Point { x: heading.cos(), y: heading.sin() } }
+
+fn Point.along(self, way: Point, distance: F64) -> Point {
+  Point { x: @x + distance * way.x, y: @y + distance * way.y }
 }
 
 // Returns a slice for each stretch. The bar starts at the origin, heading along the x axis.
 pub fn draw(stretches: [Stretch]) -> List<Slice> {
   // The pen follows the inside face, and `outward` is the angle from its heading to the other face.
   var pen = Point { x: 0.0, y: 0.0 }, heading = 0.0, outward = -pi / 2.0, turned = 0.0
-  var slices = List<Slice>()
+
+  // Sines take most of the time, so each slice starts with the direction that the last one ended
+  // with.
+  var across = direction(outward), slices = List<Slice>()
   for index, stretch in stretches {
     turn = stretch.arc.turn
     if governing_turn(stretch, stretches[index + 1..]) * outward > 0.0 {
       // The bend reverses, as in an S, so the other face becomes the inside.
-      pen = pen.moved(heading + outward, stretch.start_thickness)
+      pen = pen.along(across, stretch.start_thickness)
       outward = -outward
+      across = direction(heading + outward)
     }
 
     chord = stretch.arc.length * if turn == 0.0 { 1.0 } else { (turn / 2.0).sin() / (turn / 2.0) }
     end = pen.moved(heading + turn / 2.0, chord)
-    outer_start = pen.moved(heading + outward, stretch.start_thickness)
-    outer_end = end.moved(heading + turn + outward, stretch.end_thickness)
+    outer_start = pen.along(across, stretch.start_thickness)
+    across = direction(heading + turn + outward)
+    outer_end = end.along(across, stretch.end_thickness)
     slices.push(Slice {
       corners: [pen, end, outer_end, outer_start],
       turned_before: turned,
