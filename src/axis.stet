@@ -23,6 +23,10 @@ pub data Stretch { arc: Arc, start_thickness: F64, end_thickness: F64 }
 // tip to tip.
 pub data Axis { length: F64, plain_length: F64, stretches: List<Stretch> }
 
+// A bar that's laid along a face. `plain` is what its tapers leave of the face, and `has_room` is
+// false if one of them had to be cut off.
+pub data Layout { stretches: List<Stretch>, plain: List<Arc>, has_room: Bool }
+
 fn Arc.part(self, share: F64) -> Arc { Arc { length: @length * share, turn: @turn * share } }
 
 // Returns the length of a line that runs outside the arc, at a fixed distance.
@@ -37,8 +41,7 @@ pub spec fn is_too_steep(end: Taper?, thickness: Int, neutral: Int) -> Bool {
   end is some(taper) and taper.length * million <= neutral * (thickness - taper.tip_thickness)
 }
 
-// Lays a bar along the face, with `first` at the face's start and `second` at its end. A taper's
-// length is that of the bar before it's bent, so how much of the face it covers has to be found.
+// Measures a bar along the face, with `first` at the face's start and `second` at its end.
 pub fn measure(
   face: [Arc],
   thickness: PositiveLength,
@@ -53,22 +56,40 @@ pub fn measure(
     never fails :taper_too_steep(_)
   }
 
+  Layout { stretches, plain, has_room } = lay(face, thickness, neutral, first, second)
+  if not has_room { fail Refusal.tapers_too_long }
+
   full = F64(thickness)
   share = F64(neutral) / F64(million)
+  plain_length = plain.sum(arc => arc.length_at(share * full))
+  length = length_through(first, full, share) + plain_length + length_through(second, full, share)
+  Axis { length, plain_length, stretches }
+}
 
-  var plain = face.reversed()
-  var stretches = follow_taper(edit plain, first, thickness, neutral)
+// A taper's length is that of the bar before it's bent, so how much of the face it covers has to be
+// found. One that's too long goes as far as it can, so that the stretches always cover the face.
+pub fn lay(
+  face: [Arc],
+  thickness: PositiveLength,
+  neutral: Neutral,
+  first: Taper?,
+  second: Taper?,
+) -> Layout {
+  var plain = face.reversed(), stretches = List<Stretch>(), from_second_tip = List<Stretch>()
+  if not follow_taper(edit plain, edit stretches, first, thickness, neutral) {
+    return Layout { stretches, plain, has_room: false }
+  }
+
   plain.reverse()
-  from_second_tip = follow_taper(edit plain, second, thickness, neutral)
+  has_room = follow_taper(edit plain, edit from_second_tip, second, thickness, neutral)
 
+  full = F64(thickness)
   for arc in plain {
     stretches.push(Stretch { arc, start_thickness: full, end_thickness: full })
   }
 
   for stretch in reverse from_second_tip { stretches.push(stretch.reversed()) }
-  plain_length = plain.sum(arc => arc.length_at(share * full))
-  length = length_through(first, full, share) + plain_length + length_through(second, full, share)
-  Axis { length, plain_length, stretches }
+  Layout { stretches, plain, has_room }
 }
 
 // The axis slants across the bar in a taper, so it's a little longer than the taper is. That adds
@@ -78,7 +99,8 @@ fn length_through(end: Taper?, full: F64, share: F64) -> F64 {
   F64(taper.length).hypot(share * (full - F64(taper.tip_thickness)))
 }
 
-// Removes what a taper covers from the end of `arcs`, and returns it in order from the tip.
+// Moves what a taper covers from the end of `arcs` to `stretches`, in order from the tip. Returns
+// false if the arcs run out first.
 //
 // Let s be the distance from the tip, and u the share of an arc that's been passed. As the taper's
 // volume assumes, s is measured square to the cross sections, where the axis passes through them:
@@ -89,11 +111,12 @@ fn length_through(end: Taper?, full: F64, share: F64) -> F64 {
 // integrated exactly.
 fn follow_taper(
   edit arcs: List<Arc>,
+  edit stretches: List<Stretch>,
   end: Taper?,
   bar_thickness: PositiveLength,
   neutral: Neutral,
-) -> List<Stretch> {
-  taper = end else return []
+) -> Bool {
+  taper = end else return true
 
   // These are whole numbers, since floats would round some tapers at the limit to the wrong side.
   across = neutral * (bar_thickness - taper.tip_thickness)
@@ -106,7 +129,7 @@ fn follow_taper(
   full = F64(bar_thickness)
   share = F64(neutral) / F64(million)
 
-  var stretches = List<Stretch>(), covered = 0.0, thickness = tip
+  var covered = 0.0, thickness = tip
   while arcs.pop() is some(arc) {
     speed = arc.length_at(share * thickness)
     rate = arc.turn.abs() * slope
@@ -120,7 +143,7 @@ fn follow_taper(
       })
 
       if used < 1.0 { arcs.push(arc.part(1.0 - used)) }
-      return stretches
+      return true
     }
 
     covered += whole_arc
@@ -129,7 +152,7 @@ fn follow_taper(
     thickness = end_thickness
   }
 
-  fail Refusal.tapers_too_long
+  false
 }
 
 // Returns s at u = 1, where s starts at 0 and ds/du = speed + rate * s.

@@ -53,8 +53,7 @@ pub fn Piece.plan(self, unit: Unit) -> Plan {
     }
   }
 
-  check_thins(@bar, @first_taper)
-  check_thins(@bar, @second_taper)
+  @check_tapers_thin()
   measured = axis.measure(@shape.face(), @bar.thickness, @neutral, @first_taper, @second_taper)
   plain =
     measured.plain_length.ceil().to_int(0, units.max_length) else fail Refusal.too_long_to_measure
@@ -71,6 +70,18 @@ pub fn Piece.plan(self, unit: Unit) -> Plan {
 
   forging = Forging { bar: @bar, plain, first_taper: @first_taper, second_taper: @second_taper }
   Plan { forging, finished, blank: blank.blank_for(forging, @waste, unit.cut_step), overall }
+}
+
+// Returns the size that this piece's bar and tapers would have as a scroll, even one that couldn't
+// be made because it collides, is shorter than its tapers, or has a spiral with equal radii.
+pub fn Piece.size_as(self, coil: Scroll) -> Extent {
+  laid = axis.lay(coil.arcs(), @bar.thickness, @neutral, @first_taper, @second_taper)
+  coil.overall(laid.stretches)
+}
+
+pub fn Piece.check_tapers_thin(self) {
+  check_thins(@bar, @first_taper)
+  check_thins(@bar, @second_taper)
 }
 
 fn Shape.face(self) -> List<Arc> {

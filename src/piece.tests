@@ -170,3 +170,38 @@ test "pieces of extreme sizes are planned or refused" (extremes: Extremes) {
   expect plan.blank.cut > 0
   expect (plan.overall is none) == (shape is :collar(_))
 }
+
+test "a scroll that can't be made still has a size" {
+  ring = Scroll { spiral: scroll.Spiral { ..curl, outer: curl.eye, turns: 2 * units.million } }
+  piece = Piece { bar: strap, shape: :scroll(ring) }
+  expect piece.plan(:millimetre) fails :spiral_does_not_open
+
+  size = piece.size_as(ring)
+  expect (size.length - 128 * mm).abs() < 1000 and (size.height - 128 * mm).abs() < 1000
+}
+
+test "a scroll's size doesn't jump where its tapers become too long for it" {
+  wedge = Taper { length: 1200 * mm, tip_width: 12 * mm, tip_thickness: 0 }
+  half = Taper { ..wedge, length: 600 * mm }
+  (first_taper, second_taper) = each<(Taper?, Taper?)>((wedge, none), (none, wedge), (half, half))
+  var longer: drawing.Extent? = none, refusals = 0
+  for straight in reverse 200..300 {
+    coil = Scroll { spiral: curl, straight: straight * mm }
+    piece = Piece { bar: strap, shape: :scroll(coil), first_taper, second_taper }
+    size = piece.size_as(coil)
+    if longer is some(last) {
+      expect (last.length - size.length - mm).abs() < 10_000
+      expect (last.height - size.height).abs() < 10_000
+    }
+
+    longer = size
+    plan = piece.plan(:millimetre) catch :tapers_too_long {
+      refusals += 1
+      continue
+    }
+
+    expect plan.overall == size
+  }
+
+  expect 0 < refusals < 100
+}

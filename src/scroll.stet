@@ -33,6 +33,23 @@ const arcs_per_turn = 720
 // Returns the face, starting from the first spiral's tip. Its one straight arc is there even if
 // it has no length, and so always parts the two spirals.
 pub fn Scroll.face(self) -> List<Arc> {
+  @check_opens()
+  @arcs()
+}
+
+pub fn Scroll.check_opens(self) {
+  if @spirals().any(spiral => spiral.outer <= spiral.eye) { fail Refusal.spiral_does_not_open }
+}
+
+pub fn Scroll.spirals(self) -> List<Spiral> {
+  match @far_end {
+    :tail => [@spiral]
+    :c_spiral(far) | :s_spiral(far) => [@spiral, far]
+  }
+}
+
+// This is the face, but it also takes a spiral whose radii are equal, as part of a circle.
+pub fn Scroll.arcs(self) -> List<Arc> {
   near = @spiral.arcs() + [Arc { length: F64(@straight), turn: 0.0 }]
   match @far_end {
     :tail => near
@@ -74,8 +91,6 @@ pub fn Scroll.overall(self, stretches: [Stretch]) -> Extent {
 }
 
 fn Spiral.arcs(self) -> List<Arc> {
-  if @outer <= @eye { fail Refusal.spiral_does_not_open }
-
   // A part of a turn may grow as much as many turns do, so it gets a whole turn's arcs.
   count = max(arcs_per_turn, (@turns * arcs_per_turn).ceil_div(million))
   step = @sweep() / F64(count)
