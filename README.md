@@ -56,6 +56,7 @@ A piece starts with `scroll`, `c-scroll`, `s-scroll` or `collar`, and any name. 
 | `taper 80 to 20x1.5` | any piece | The taper's length once it's drawn out, and its tip's width x thickness. On square or round bar one size will do, as in `taper 80 to 0`. |
 | `spiral log from 6 to 45 turns 1.75` | scrolls | The radius from the spiral's centre at the tip and at the outer end. A `log` spiral opens as it goes, and an `archimedean` one has evenly spaced coils. |
 | `straight 120` | scrolls | The tail, or the straight between two spirals. |
+| `fit length 300` | scrolls | The length of the opening, in place of `straight`. |
 | `around 20x12`, `around 20x10 corner 5`, `around round 20` | collars | The bundle, and the radius of its corners. The joint is in the middle of the first side. |
 | `gap 0.5` | collars | The space between the ends, which otherwise butt together. |
 

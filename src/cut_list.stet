@@ -23,14 +23,14 @@ pub fn write(work: Job) -> Text {
 }
 
 spec fn count_refused(items: [Item], unit: Unit) -> Int {
-  items.count(item => not item.piece.plan(unit) succeeds)
+  items.count(item => not item.plan(unit) succeeds)
 }
 
 // A list with a piece left out could be taken for the whole job, so one refusal stops it all.
 fn plan_all(work: Job) -> List<Row> {
   claim if succeeds { result.map(row => row.item) == work.items }
   claim if succeeds {
-    every row in result { row.plan == row.item.piece.plan(work.unit) }
+    every row in result { row.plan == row.item.plan(work.unit) }
   }
 
   // The list is refused just if some piece is, with a message for each such piece.
@@ -41,13 +41,11 @@ fn plan_all(work: Job) -> List<Row> {
   for index, item in work.items {
     // Until a piece is refused, each one so far has its row.
     invariant if messages.is_empty() { rows.map(row => row.item) == work.items[..index] }
-    invariant every row in rows {
-      row.item.piece.plan(work.unit) returns plan and plan == row.plan
-    }
+    invariant every row in rows { row.item.plan(work.unit) returns plan and plan == row.plan }
 
     invariant messages.size == count_refused(work.items[..index], work.unit)
 
-    plan = item.piece.plan(work.unit) catch refusal {
+    plan = item.plan(work.unit) catch refusal {
       reason = refusal.reason(work.unit)
       messages.push("line {item.line_number}: {item.name} can't be made: {reason}")
       continue
@@ -203,6 +201,10 @@ fn Row.notes(self, unit: Unit) -> List<Text> {
   claim if @plan.overall is some(size) { result.last() == overall_note(size, unit) }
 
   var notes = taper_notes(self, unit)
+  if @plan.shape is :scroll(fitted) and @item.opening.length is not none {
+    notes.push("straight {unit.show(fitted.straight)}")
+  }
+
   if @plan.overall is some(size) { notes.push(overall_note(size, unit)) }
   notes
 }
@@ -213,7 +215,7 @@ fn overall_note(size: Extent, unit: Unit) -> Text {
 
 // The number that the smith cuts to is never short of the piece's metal and its own waste.
 pub proof fn printed_cut_is_enough(item: Item, unit: Unit) {
-  claim if item.piece.plan(unit) returns plan and (Row { item, plan }).cells(unit) returns cells {
+  claim if item.plan(unit) returns plan and (Row { item, plan }).cells(unit) returns cells {
     units.is_exactly(cells[0][1], unit.size, plan.blank.cut)
       and is_enough(plan.blank.cut, plan.forging, item.piece.waste)
   }

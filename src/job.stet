@@ -4,21 +4,24 @@ import ./axis { Neutral }
 import ./bar { Bar, Taper }
 import ./blank { Waste }
 import ./collar { Collar }
+import ./fit { Opening }
 import ./line { Count, Line, Mistake }
-import ./piece { Piece, Shape }
+import ./piece { Piece, Plan, Shape }
 import ./scroll { Scroll }
 import ./units { Unit }
 
 pub data Job { unit: Unit, items: List<Item> }
-pub data Item { line_number: Int, name: Text, count: Count, piece: Piece }
+pub data Item { line_number: Int, name: Text, count: Count, piece: Piece, opening: Opening }
+
+pub fn Item.plan(self, unit: Unit) -> Plan { fit.plan(@piece, @opening, unit) }
 
 // `keywords` are those that this kind of piece takes, besides the ones that they all do. If its
 // ends are alike, a lone taper is for both.
-table Kind | word: Str  | keywords: Str     | has_like_ends: Bool {
-  scroll   | "scroll"   | "spiral straight" | false
-  c_scroll | "c-scroll" | "spiral straight" | true
-  s_scroll | "s-scroll" | "spiral straight" | true
-  collar   | "collar"   | "around gap"      | true
+table Kind | word: Str  | keywords: Str         | has_like_ends: Bool {
+  scroll   | "scroll"   | "spiral straight fit" | false
+  c_scroll | "c-scroll" | "spiral straight fit" | true
+  s_scroll | "s-scroll" | "spiral straight fit" | true
+  collar   | "collar"   | "around gap"          | true
 }
 
 const common_keywords = "count bar neutral waste taper"
@@ -288,6 +291,7 @@ fn Block.item(self, kind: Kind, unit: Unit, inherited: Settings) -> Item {
       neutral: settings.neutral,
       waste: settings.waste,
     },
+    opening: @opening(unit),
   }
 }
 
@@ -312,6 +316,16 @@ fn Block.shape(self, kind: Kind, unit: Unit) -> Shape {
       :collar(Collar { bundle: around.bundle(unit), gap: @length_or_zero("gap", unit) })
     }
   }
+}
+
+fn Block.opening(self, unit: Unit) -> Opening {
+  given = @optional("fit") else return Opening {}
+  length = given.fit(unit)
+  if @optional("straight") is not none {
+    fail given.mistake("`fit length` works out the straight, so it can't go with `straight`")
+  }
+
+  Opening { length }
 }
 
 fn Block.tapers(self, kind: Kind, unit: Unit, stock: Bar) -> (Taper?, Taper?) {

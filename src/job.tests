@@ -104,6 +104,7 @@ const extra_lines = [
   "taper 9 to 0",
   "spiral log from 8 to 30 turns 1",
   "straight 5",
+  "fit length 200",
   "around 9x9",
   "gap 1",
   "units in",
@@ -197,6 +198,9 @@ const every_length = """
     straight @4
     taper @5 to @1
     taper @6 to @1
+  s-scroll
+    spiral log from @1 to @3 turns 1
+    fit length @9
   collar
     bar round @1
     around @8x@6 corner @2
@@ -213,4 +217,23 @@ test "a job in inches has the same pieces as its translation into millimetres" {
   }
 
   expect parse("units in\n" + inches).items == parse("units mm\n" + millimetres).items
+}
+
+const hook = "bar square 6\nscroll\n  spiral log from 8 to 45 turns 1\n"
+
+test "`fit` goes under a scroll, once, with a size above zero" {
+  expect parse(hook + "  fit length 300").items[0].opening == Opening { length: 300 * mm }
+  expect mistake_in(band + "  fit length 300").starts_with("4: this collar can't have `fit`")
+  expect mistake_in(hook + "fit length 300") == "4: `fit` has to be indented under its piece"
+  expect mistake_in(hook + "  fit length 0") == "4: expected a length above zero, not `0`"
+  expect mistake_in(hook + "  fit length 300\n".repeat(2))
+    == "5: this scroll has too many `fit` lines"
+  expect mistake_in(hook + each("  fit", "  fit 300", "  fit width 300", "  fit length 300 90"))
+    == "4: expected `fit length LENGTH`"
+}
+
+test "a straight is either written or fitted" {
+  both = "`fit length` works out the straight, so it can't go with `straight`"
+  expect mistake_in(hook + "  fit length 300\n  straight 0") == "4: {both}"
+  expect mistake_in(hook + "  straight 110\n  fit length 300") == "5: {both}"
 }

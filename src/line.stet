@@ -123,6 +123,11 @@ pub fn Line.bundle(self, unit: Unit) -> Bundle {
   :rectangle(@positive_length(width, unit), @positive_length(height, unit), corner)
 }
 
+pub fn Line.fit(self, unit: Unit) -> PositiveLength {
+  ["length", size] = @values else fail @expected("`fit length LENGTH`")
+  @positive_length(size, unit)
+}
+
 pub fn Line.only_length(self, unit: Unit) -> Length {
   [word] = @values else fail @expected("`{@keyword} LENGTH`")
   @length(word, unit)

@@ -128,6 +128,9 @@ table Impossible | lines: Str                                         | reason: 
   corner         | "collar; around 10x10 corner 6"                    | "the corner's radius is more than half"
   open           | "collar; around round 10; gap 10"                  | "the gap is as wide as the bundle"
   endless        | "collar; around round 1000000"                     | "it's more than a kilometre long"
+  too_long       | "scroll; spiral log from 8 to 40 turns 1.5; fit length 50" | "it's too long for its opening"
+  crowded        | "c-scroll; spiral log from 8 to 40 turns 1.5; fit length 50" | "its two ends run into each other; try a longer straight; but it's too long for its opening"
+  vast           | "s-scroll; spiral log from 90000 to 90001 turns 0.01; fit length 1000000" | "it would need a radius or a straight of a kilometre"
 }
 
 test "each refusal gives its own reason" with scenarios {
@@ -171,4 +174,40 @@ test "each scroll's last note is its overall size, and a collar has none" with s
       1     86      82.8  collar Band
     """
   expect_list(input, list)
+}
+
+test "a scroll that's fitted to a length is given its straight, and its waste as usual"
+    with scenarios {
+  input = """
+    bar square 10
+    waste 5% + 3
+    scroll Hook
+      spiral log from 10 to 45 turns 1.25
+      taper 90 to 2
+      fit length 250
+    """
+  list = """
+    Square 10 mm: 1 blank, 381.5 mm total
+    Qty    Cut  Finished  Piece
+      1  381.5     413.3  scroll Hook
+                            first end: draw 37.2 out to 90, ending at 2x2
+                            straight 198.8
+                            overall 250x88.5
+    """
+  expect_list(input, list)
+}
+
+test "a scroll with both a straight and a fitted length exits with 2" with scenarios {
+  input = """
+    bar flat 20x6
+    c-scroll Both
+      spiral log from 8 to 40 turns 1.5
+      straight 110
+      fit length 300
+    """
+  stderr =
+    "scrollstock: line 5: `fit length` works out the straight, so it can't go with `straight`\n"
+  with_tool(() => {
+    expect run_command("", input: input) == CommandResult { exit_code: 2, stderr }
+  })
 }

@@ -20,7 +20,7 @@ pub data Piece {
 }
 
 // `finished` is the length of the neutral axis. Only a scroll has an `overall` size.
-pub data Plan { forging: Forging, finished: Size, blank: Blank, overall: Extent? }
+pub data Plan { shape: Shape, forging: Forging, finished: Size, blank: Blank, overall: Extent? }
 
 pub fn Piece.plan(self, unit: Unit) -> Plan {
   // The blank is for this piece's own bar, tapers and waste. It's enough, and hardly more.
@@ -69,7 +69,13 @@ pub fn Piece.plan(self, unit: Unit) -> Plan {
   }
 
   forging = Forging { bar: @bar, plain, first_taper: @first_taper, second_taper: @second_taper }
-  Plan { forging, finished, blank: blank.blank_for(forging, @waste, unit.cut_step), overall }
+  Plan {
+    shape: @shape,
+    forging,
+    finished,
+    blank: blank.blank_for(forging, @waste, unit.cut_step),
+    overall,
+  }
 }
 
 // Returns the size that this piece's bar and tapers would have as a scroll, even one that couldn't

@@ -14,6 +14,8 @@ pub type Refusal =
   | gap_past_corners(flat: Length)
   | gap_lets_bundle_out
   | too_long_to_measure
+  | too_long_for_opening(as_well_as: Refusal?)
+  | opening_too_large
 
 pub fn Refusal.reason(self, unit: Unit) -> Text {
   match self {
@@ -33,6 +35,11 @@ pub fn Refusal.reason(self, unit: Unit) -> Text {
     }
     :gap_lets_bundle_out => "the gap is as wide as the bundle, so the collar would fall off"
     :too_long_to_measure => "it's more than a kilometre long"
+    :too_long_for_opening(none) => "it's too long for its opening, even with no straight"
+    :too_long_for_opening(some(other)) => {
+      "{other.reason(unit)}; but it's too long for its opening, even with no straight"
+    }
+    :opening_too_large => "it would need a radius or a straight of a kilometre to fill its opening"
   }
 }
 
