@@ -57,12 +57,40 @@ A piece starts with `scroll`, `c-scroll`, `s-scroll` or `collar`, and any name. 
 | `spiral log from 6 to 45 turns 1.75` | scrolls | The radius from the spiral's centre at the tip and at the outer end. A `log` spiral opens as it goes, and an `archimedean` one has evenly spaced coils. |
 | `straight 120` | scrolls | The tail, or the straight between two spirals. |
 | `fit length 300` | scrolls | The length of the opening, in place of `straight`. |
+| `fit height 90` | scrolls | The height of the opening. The spirals are then a pattern, to enlarge or shrink. |
 | `around 20x12`, `around 20x10 corner 5`, `around round 20` | collars | The bundle, and the radius of its corners. The joint is in the middle of the first side. |
 | `gap 0.5` | collars | The space between the ends, which otherwise butt together. |
 
 One `taper` is for a plain scroll's tip, and for both ends of any other piece. Give a second one for
 the other end, and write `taper none` for an end that has none. In the same way, a second `spiral`
 gives a C or an S ends that differ.
+
+## Fitting a scroll to its opening
+
+A scroll may have `fit length`, `fit height` or both. This job:
+
+    bar flat 20x6
+    c-scroll Infill
+      count 8
+      spiral log from 8 to 40 turns 1.5
+      taper 70 to 20x1
+      fit length 300
+      fit height 90
+
+prints what was worked out as lines that you can paste into a job, in place of the `fit` lines:
+
+    Flat 20 x 6 mm: 8 blanks, 5256 mm total
+    Qty  Cut  Finished  Piece
+      8  657     715.1  c-scroll Infill
+                          each end: draw 40.8 out to 70, ending at 20x1
+                          spiral log from 10 to 49.9 turns 1.5
+                          straight 195.9
+                          overall 300x90
+
+The straight and the first spiral's outer radius are whole marks, and with one mark more the scroll
+wouldn't fit. The other radii keep their proportions, to the nearest mark. Turns, bar and tapers stay
+as you wrote them. It's the fitted shape that has to be possible, and a scroll that's too long with no
+straight is refused, since its spirals are never shrunk to fit the length.
 
 ## Limits
 

@@ -5,6 +5,7 @@ import ./blank { is_enough, marks_tapers }
 import ./drawing { Extent }
 import ./job { Item, Job }
 import ./piece { Plan }
+import ./scroll { Scroll }
 import ./units { Length, Unit }
 
 // A message for each piece that can't be made.
@@ -201,11 +202,28 @@ fn Row.notes(self, unit: Unit) -> List<Text> {
   claim if @plan.overall is some(size) { result.last() == overall_note(size, unit) }
 
   var notes = taper_notes(self, unit)
-  if @plan.shape is :scroll(fitted) and @item.opening.length is not none {
-    notes.push("straight {unit.show(fitted.straight)}")
+  if @plan.shape is :scroll(fitted) { notes += fit_notes(@item, fitted, unit) }
+  if @plan.overall is some(size) { notes.push(overall_note(size, unit)) }
+  notes
+}
+
+// Gives what was worked out, as lines that can be pasted into a job.
+fn fit_notes(item: Item, fitted: Scroll, unit: Unit) -> List<Text> {
+  var notes = List<Text>()
+  if item.opening.height is not none {
+    for index, turns in item.written_turns {
+      spiral = if index == 0 {
+        fitted.spiral
+      } else {
+        fitted.far_spiral() else panic("a plain scroll has one spiral line")
+      }
+
+      radii = "from {unit.show(spiral.eye)} to {unit.show(spiral.outer)}"
+      notes.push("spiral {spiral.growth.word} {radii} turns {turns}")
+    }
   }
 
-  if @plan.overall is some(size) { notes.push(overall_note(size, unit)) }
+  if item.opening.length is not none { notes.push("straight {unit.show(fitted.straight)}") }
   notes
 }
 

@@ -3,12 +3,12 @@
 // The shapes that are tried on the way are only sized. It's the fitted one that has to be made.
 import ./piece { Piece, Plan }
 import ./refusal { Refusal }
-import ./scroll { Scroll }
-import ./search
+import ./scroll { Scroll, Spiral }
+import ./search { Marks }
 import ./units { PositiveLength, Unit, max_length }
 
 // A scroll is fitted to the sides that are given.
-pub data Opening { length: PositiveLength? = none }
+pub data Opening { length: PositiveLength? = none, height: PositiveLength? = none }
 
 // Plans the piece in its fitted shape, or as it's written if it has no opening.
 pub fn plan(written: Piece, opening: Opening, unit: Unit) -> Plan {
@@ -17,7 +17,7 @@ pub fn plan(written: Piece, opening: Opening, unit: Unit) -> Plan {
   written.check_tapers_thin()
   pattern.check_opens()
 
-  fitted = fit_length(written, pattern, opening, unit)
+  fitted = fit_length(written, fit_height(written, pattern, opening, unit), opening, unit)
   if opening.length is not none and fitted.straight > max_length - unit.shown_step {
     fail Refusal.opening_too_large
   }
@@ -29,6 +29,51 @@ pub fn plan(written: Piece, opening: Opening, unit: Unit) -> Plan {
 
   if is_too_long { fail Refusal.too_long_for_opening(none) }
   made
+}
+
+// Enlarges or shrinks the spirals to fill the opening's height, if it has one. An S's height
+// depends on its straight, so each radius is tried with its own.
+fn fit_height(written: Piece, pattern: Scroll, opening: Opening, unit: Unit) -> Scroll {
+  height = opening.height else return pattern
+  mark = unit.shown_step
+
+  // With more marks than this, the larger spiral would be over a kilometre.
+  largest = max(pattern.spiral.outer, pattern.far_spiral()?.outer else 0)
+  most = Marks(i128(max_length / mark) * pattern.spiral.outer / largest)
+
+  marks = search.fill(height, most, height / mark, tried => {
+    written.size_as(fit_length(written, scaled(pattern, tried, mark), opening, unit)).height
+  })
+
+  if marks == most { fail Refusal.opening_too_large }
+  if marks == 0 { fail Refusal.too_high_for_opening }
+  scaled(pattern, marks, mark)
+}
+
+// Returns the pattern with its first spiral's outer radius at this many marks.
+fn scaled(pattern: Scroll, marks: Marks, mark: PositiveLength) -> Scroll {
+  scale = Scale { from: pattern.spiral.outer, marks, mark }
+  Scroll {
+    ..pattern,
+    spiral: scale.spiral(pattern.spiral),
+    far_end: match pattern.far_end {
+      :tail => :tail
+      :c_spiral(far) => :c_spiral(scale.spiral(far))
+      :s_spiral(far) => :s_spiral(scale.spiral(far))
+    },
+  }
+}
+
+// The proportion in which a radius of `from` becomes this many marks.
+data Scale { from: PositiveLength, marks: Marks, mark: PositiveLength }
+
+fn Scale.spiral(self, pattern: Spiral) -> Spiral {
+  Spiral { ..pattern, eye: @radius(pattern.eye), outer: @radius(pattern.outer) }
+}
+
+fn Scale.radius(self, written: PositiveLength) -> PositiveLength {
+  nearest = (2 * i128(written) * @marks + @from) / (2 * @from)
+  max(Int(nearest), 1) * @mark
 }
 
 // Gives the scroll the straight that fills the opening's length, if it has one.

@@ -11,7 +11,16 @@ import ./scroll { Scroll }
 import ./units { Unit }
 
 pub data Job { unit: Unit, items: List<Item> }
-pub data Item { line_number: Int, name: Text, count: Count, piece: Piece, opening: Opening }
+
+// `written_turns` has each spiral line's turns, spelled as the smith spelled them.
+pub data Item {
+  line_number: Int,
+  name: Text,
+  count: Count,
+  piece: Piece,
+  opening: Opening,
+  written_turns: List<Text>,
+}
 
 pub fn Item.plan(self, unit: Unit) -> Plan { fit.plan(@piece, @opening, unit) }
 
@@ -292,6 +301,7 @@ fn Block.item(self, kind: Kind, unit: Unit, inherited: Settings) -> Item {
       waste: settings.waste,
     },
     opening: @opening(unit),
+    written_turns: @written_turns(),
   }
 }
 
@@ -319,13 +329,31 @@ fn Block.shape(self, kind: Kind, unit: Unit) -> Shape {
 }
 
 fn Block.opening(self, unit: Unit) -> Opening {
-  given = @optional("fit") else return Opening {}
-  length = given.fit(unit)
-  if @optional("straight") is not none {
-    fail given.mistake("`fit length` works out the straight, so it can't go with `straight`")
+  var opening = Opening {}
+  for own in @lines {
+    if own.keyword != "fit" { continue }
+    given = own.fit(unit)
+    if (given.length is not none and opening.length is not none)
+        or (given.height is not none and opening.height is not none) {
+      fail own.mistake("this {@head.keyword} has too many `fit {own.values[0]}` lines")
+    }
+
+    if given.length is not none and @optional("straight") is not none {
+      fail own.mistake("`fit length` works out the straight, so it can't go with `straight`")
+    }
+
+    opening = Opening {
+      length: given.length else opening.length,
+      height: given.height else opening.height,
+    }
   }
 
-  Opening { length }
+  opening
+}
+
+// Returns the last word of each `spiral` line.
+fn Block.written_turns(self) -> List<Text> {
+  @up_to(2, "spiral").map(own => own.values.last() else panic("the spiral has been read"))
 }
 
 fn Block.tapers(self, kind: Kind, unit: Unit, stock: Bar) -> (Taper?, Taper?) {

@@ -105,6 +105,7 @@ const extra_lines = [
   "spiral log from 8 to 30 turns 1",
   "straight 5",
   "fit length 200",
+  "fit height 90",
   "around 9x9",
   "gap 1",
   "units in",
@@ -201,6 +202,7 @@ const every_length = """
   s-scroll
     spiral log from @1 to @3 turns 1
     fit length @9
+    fit height @5
   collar
     bar round @1
     around @8x@6 corner @2
@@ -221,15 +223,23 @@ test "a job in inches has the same pieces as its translation into millimetres" {
 
 const hook = "bar square 6\nscroll\n  spiral log from 8 to 45 turns 1\n"
 
-test "`fit` goes under a scroll, once, with a size above zero" {
+test "an opening has a length, a height or both, in either order" {
   expect parse(hook + "  fit length 300").items[0].opening == Opening { length: 300 * mm }
-  expect mistake_in(band + "  fit length 300").starts_with("4: this collar can't have `fit`")
-  expect mistake_in(hook + "fit length 300") == "4: `fit` has to be indented under its piece"
-  expect mistake_in(hook + "  fit length 0") == "4: expected a length above zero, not `0`"
-  expect mistake_in(hook + "  fit length 300\n".repeat(2))
-    == "5: this scroll has too many `fit` lines"
-  expect mistake_in(hook + each("  fit", "  fit 300", "  fit width 300", "  fit length 300 90"))
-    == "4: expected `fit length LENGTH`"
+  expect parse(hook + "  fit height 90\n  straight 5").items[0].opening
+    == Opening { height: 90 * mm }
+  both = each("  fit length 300\n  fit height 90", "  fit height 90\n  fit length 300")
+  expect parse(hook + both).items[0].opening == Opening { length: 300 * mm, height: 90 * mm }
+}
+
+test "each `fit` goes under a scroll, once, with a size above zero" {
+  side = each("fit length", "fit height")
+  expect mistake_in(band + "  {side} 300").starts_with("4: this collar can't have `fit`")
+  expect mistake_in(hook + "{side} 300") == "4: `fit` has to be indented under its piece"
+  expect mistake_in(hook + "  {side} 0") == "4: expected a length above zero, not `0`"
+  expect mistake_in(hook + "  {side} 300\n".repeat(2))
+    == "5: this scroll has too many `{side}` lines"
+  expect mistake_in(hook + each("  fit", "  fit 300", "  fit width 300", "  {side} 300 90"))
+    == "4: expected `fit length SIZE` or `fit height SIZE`"
 }
 
 test "a straight is either written or fitted" {

@@ -3,6 +3,7 @@ import ./axis { Neutral }
 import ./bar { Bar, Taper }
 import ./blank { Share, Waste }
 import ./collar { Bundle }
+import ./fit { Opening }
 import ./scroll { Growth, Spiral, Turns }
 import ./units { Length, PositiveLength, Unit, million }
 
@@ -123,9 +124,12 @@ pub fn Line.bundle(self, unit: Unit) -> Bundle {
   :rectangle(@positive_length(width, unit), @positive_length(height, unit), corner)
 }
 
-pub fn Line.fit(self, unit: Unit) -> PositiveLength {
-  ["length", size] = @values else fail @expected("`fit length LENGTH`")
-  @positive_length(size, unit)
+pub fn Line.fit(self, unit: Unit) -> Opening {
+  match @values {
+    ["length", size] => Opening { length: @positive_length(size, unit) }
+    ["height", size] => Opening { height: @positive_length(size, unit) }
+    else => fail @expected("`fit length SIZE` or `fit height SIZE`")
+  }
 }
 
 pub fn Line.only_length(self, unit: Unit) -> Length {

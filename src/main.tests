@@ -130,6 +130,9 @@ table Impossible | lines: Str                                         | reason: 
   endless        | "collar; around round 1000000"                     | "it's more than a kilometre long"
   too_long       | "scroll; spiral log from 8 to 40 turns 1.5; fit length 50" | "it's too long for its opening"
   crowded        | "c-scroll; spiral log from 8 to 40 turns 1.5; fit length 50" | "its two ends run into each other; try a longer straight; but it's too long for its opening"
+  squat          | "s-scroll Squat; spiral log from 8 to 40 turns 1.5; fit length 150; fit height 120; bar flat 20x6" | "it's too long for its opening"
+  small          | "scroll Small; spiral archimedean from 10 to 50 turns 2.5; straight 100; fit height 60; bar square 10" | "its coils run into each other"
+  too_high       | "scroll; spiral log from 8 to 40 turns 1.5; fit height 6" | "it's too high for its opening"
   vast           | "s-scroll; spiral log from 90000 to 90001 turns 0.01; fit length 1000000" | "it would need a radius or a straight of a kilometre"
 }
 
@@ -210,4 +213,72 @@ test "a scroll with both a straight and a fitted length exits with 2" with scena
   with_tool(() => {
     expect run_command("", input: input) == CommandResult { exit_code: 2, stderr }
   })
+}
+
+test "a C that's fitted to both sides has one note for its one spiral line" with scenarios {
+  input = """
+    bar flat 20x6
+    c-scroll Infill
+      count 8
+      spiral log from 8 to 40 turns 1.5
+      taper 70 to 20x1
+      fit length 300
+      fit height 90
+    """
+  list = """
+    Flat 20 x 6 mm: 8 blanks, 5256 mm total
+    Qty  Cut  Finished  Piece
+      8  657     715.1  c-scroll Infill
+                          each end: draw 40.8 out to 70, ending at 20x1
+                          spiral log from 10 to 49.9 turns 1.5
+                          straight 195.9
+                          overall 300x90
+    """
+  expect_list(input, list)
+}
+
+test "an S with two spirals is fitted along the line between their centres" with scenarios {
+  input = """
+    bar round 10
+    s-scroll Brace
+      fit height 150
+      fit length 450
+      spiral archimedean from 12 to 60 turns 2
+      spiral log from 10 to 35 turns 1.25
+      taper 100 to 2
+      taper 60 to 2
+    """
+  list = """
+    Round 10 mm: 1 blank, 1052.5 mm total
+    Qty     Cut  Finished  Piece
+      1  1052.5    1146.3  s-scroll Brace
+                             first end: draw 41.3 out to 100, ending at 2x2
+                             second end: draw 24.8 out to 60, ending at 2x2
+                             spiral archimedean from 14.9 to 74.4 turns 2
+                             spiral log from 12.4 to 43.4 turns 1.25
+                             straight 296.9
+                             overall 450x150
+    """
+  expect_list(input, list)
+}
+
+test "a pattern that's too small for its bar and taper is enlarged, in inches" with scenarios {
+  input = """
+    units in
+    bar flat 3/4x1/4
+    scroll Crest
+      spiral log from 1/16 to 5/16 turns 1.5
+      straight 2
+      taper 6 to 3/4x1/16
+      fit height 4-1/2
+    """
+  list = """
+    Flat 3/4 x 1/4 in: 1 blank, 12-11/16 in total
+    Qty       Cut  Finished  Piece
+      1  12-11/16  14-29/32  scroll Crest
+                               first end: draw 3-3/4 out to 6, ending at 3/4x1/16
+                               spiral log from 1/2 to 2-9/16 turns 1.5
+                               overall 4-5/8x4-1/2
+    """
+  expect_list(input, list)
 }

@@ -15,6 +15,7 @@ pub type Refusal =
   | gap_lets_bundle_out
   | too_long_to_measure
   | too_long_for_opening(as_well_as: Refusal?)
+  | too_high_for_opening
   | opening_too_large
 
 pub fn Refusal.reason(self, unit: Unit) -> Text {
@@ -39,6 +40,7 @@ pub fn Refusal.reason(self, unit: Unit) -> Text {
     :too_long_for_opening(some(other)) => {
       "{other.reason(unit)}; but it's too long for its opening, even with no straight"
     }
+    :too_high_for_opening => "it's too high for its opening, however small its spirals are"
     :opening_too_large => "it would need a radius or a straight of a kilometre to fill its opening"
   }
 }

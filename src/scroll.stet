@@ -38,13 +38,15 @@ pub fn Scroll.face(self) -> List<Arc> {
 }
 
 pub fn Scroll.check_opens(self) {
-  if @spirals().any(spiral => spiral.outer <= spiral.eye) { fail Refusal.spiral_does_not_open }
+  if @spiral.outer <= @spiral.eye or (@far_spiral() is some(far) and far.outer <= far.eye) {
+    fail Refusal.spiral_does_not_open
+  }
 }
 
-pub fn Scroll.spirals(self) -> List<Spiral> {
+pub fn Scroll.far_spiral(self) -> Spiral? {
   match @far_end {
-    :tail => [@spiral]
-    :c_spiral(far) | :s_spiral(far) => [@spiral, far]
+    :tail => none
+    :c_spiral(far) | :s_spiral(far) => far
   }
 }
 
