@@ -1,4 +1,5 @@
 import math { pi }
+import ./fit
 
 const mm = 1_000_000
 const strap = Bar { outline: :rectangular, width: 12 * mm, thickness: 4 * mm }
@@ -128,7 +129,7 @@ type SomeTurns = Int where 1 <= it <= 3 * units.million
 type Tapered = first | second | both
 type Form = single | c | s | rectangle | circle
 
-test "pieces of extreme sizes are planned or refused" (extremes: Extremes) {
+fn extreme_piece(extremes: Extremes) -> Piece {
   [width, thickness, taper_length, tip, a, b, c, d] =
     extremes.sizes.map(size => size.length) else panic("there are eight sizes")
   spiral = scroll.Spiral {
@@ -152,23 +153,40 @@ test "pieces of extreme sizes are planned or refused" (extremes: Extremes) {
     tip_thickness: if extremes.is_pointed { 0 } else { tip },
   }
 
-  made = Piece {
+  Piece {
     bar: Bar { outline: :round, width, thickness },
     shape,
     first_taper: if extremes.tapered is :second { none } else { taper },
     second_taper: if extremes.tapered is :first { none } else { taper },
     neutral: extremes.neutral,
   }
+}
 
+test "pieces of extreme sizes are planned or refused" (extremes: Extremes) {
+  made = extreme_piece(extremes)
   plan = made.plan(:inch) catch e {
     // A calculation that went wrong mustn't pass for a long piece.
     if e is :too_long_to_measure { expect extremes.sizes.has(:kilometre) }
     return
   }
 
-  expect plan.finished >= taper_length
+  expect plan.finished >= extremes.sizes[2].length
   expect plan.blank.cut > 0
-  expect (plan.overall is none) == (shape is :collar(_))
+  expect (plan.overall is none) == (made.shape is :collar(_))
+}
+
+test "scrolls of extreme sizes are fitted or refused" (
+  extremes: Extremes,
+  unit: Unit,
+  length: Scale?,
+  height: Scale?,
+) {
+  set_time_limit(120s)
+  opening = fit.Opening { length: length?.length, height: height?.length }
+  plan = fit.plan(extreme_piece(extremes), opening, unit) catch _ { return }
+  size = plan.overall else return
+  if opening.length is some(most) { expect size.length <= most }
+  if opening.height is some(most) { expect size.height <= most }
 }
 
 test "a scroll that can't be made still has a size" {
