@@ -12,6 +12,34 @@ pub data Opening { length: PositiveLength? = none, height: PositiveLength? = non
 
 // Plans the piece in its fitted shape, or as it's written if it has no opening.
 pub fn plan(written: Piece, opening: Opening, unit: Unit) -> Plan {
+  // The plan is the very one that the piece would get if its fitted shape had been written.
+  claim if succeeds {
+    result == Piece { ..written, shape: result.shape }.plan(unit)
+  }
+
+  claim if opening.length is none and opening.height is none {
+    succeeds == (written.plan(unit) succeeds) and (fails or result.shape == written.shape)
+  }
+
+  // A scroll is never longer or higher than its opening.
+  claim if succeeds and written.shape is :scroll(_) {
+    result.overall is some(size)
+      and size.length <= (opening.length else size.length)
+      and size.height <= (opening.height else size.height)
+  }
+
+  // Its shape is the fitted one, whose straight is a whole number of marks and couldn't be longer.
+  claim if succeeds and written.shape is :scroll(pattern) {
+    result.shape
+      == :scroll(fit_length(written, fit_height(written, pattern, opening, unit), opening, unit))
+  }
+
+  claim if succeeds and opening.length is some(length) and result.shape is :scroll(coil) {
+    coil.straight % unit.shown_step == 0
+      and written.size_as(Scroll { ..coil, straight: coil.straight + unit.shown_step }).length
+        > length
+  }
+
   :scroll(pattern) = written.shape else return written.plan(unit)
   if opening == Opening {} { return written.plan(unit) }
   written.check_tapers_thin()
@@ -34,6 +62,15 @@ pub fn plan(written: Piece, opening: Opening, unit: Unit) -> Plan {
 // Enlarges or shrinks the spirals to fill the opening's height, if it has one. An S's height
 // depends on its straight, so each radius is tried with its own.
 fn fit_height(written: Piece, pattern: Scroll, opening: Opening, unit: Unit) -> Scroll {
+  // They're the pattern at a whole number of marks, where it fits and one mark more wouldn't.
+  claim if succeeds and opening.height is some(height) {
+    marks = result.spiral.outer / unit.shown_step
+    larger = scaled(pattern, marks + 1, unit.shown_step)
+    result == scaled(pattern, marks, unit.shown_step)
+      and written.size_as(fit_length(written, result, opening, unit)).height <= height
+      and written.size_as(fit_length(written, larger, opening, unit)).height > height
+  }
+
   height = opening.height else return pattern
   mark = unit.shown_step
 
@@ -52,6 +89,8 @@ fn fit_height(written: Piece, pattern: Scroll, opening: Opening, unit: Unit) -> 
 
 // Returns the pattern with its first spiral's outer radius at this many marks.
 fn scaled(pattern: Scroll, marks: Marks, mark: PositiveLength) -> Scroll {
+  claim marks == 0 or result.spiral.outer == marks * mark
+
   scale = Scale { from: pattern.spiral.outer, marks, mark }
   Scroll {
     ..pattern,
@@ -72,12 +111,26 @@ fn Scale.spiral(self, pattern: Spiral) -> Spiral {
 }
 
 fn Scale.radius(self, written: PositiveLength) -> PositiveLength {
+  // It's the nearest whole mark, where halves go up, but it's at least one mark.
+  spec twice_the_error = 2 * (result / @mark * @from - written * @marks)
+  claim result % @mark == 0
+  claim -@from < twice_the_error and (twice_the_error <= @from or result == @mark)
+
   nearest = (2 * i128(written) * @marks + @from) / (2 * @from)
   max(Int(nearest), 1) * @mark
 }
 
 // Gives the scroll the straight that fills the opening's length, if it has one.
 fn fit_length(written: Piece, coil: Scroll, opening: Opening, unit: Unit) -> Scroll {
+  claim if succeeds {
+    result.spiral == coil.spiral and result.far_end == coil.far_end
+  }
+
+  // It's 0 if one mark is too many, and otherwise it fits.
+  claim if succeeds and opening.length is some(length) {
+    result.straight == 0 or written.size_as(result).length <= length
+  }
+
   length = opening.length else return coil
   mark = unit.shown_step
   marks = search.fill(length, max_length / mark, length / mark, tried => {

@@ -67,6 +67,18 @@ spec fn is_as_given(item: Item, block: Block, above: [Block], unit: Unit) -> Boo
     )
     and is_waste(item.piece.waste, block.own_line("waste") else last_setting(above, "waste"), unit)
     and is_count(item.count, block.own_line("count"))
+    and is_opening(item.opening, block.lines, unit)
+}
+
+// Whether the opening has the side that each `fit` line gives.
+spec fn is_opening(opening: Opening, lines: [Line], unit: Unit) -> Bool {
+  every own in lines {
+    if own.keyword == "fit" {
+      own.fit(unit) returns given
+        and (given.length is none or given.length == opening.length)
+        and (given.height is none or given.height == opening.height)
+    }
+  }
 }
 
 // Each of these says that a value is what a line gives, or is the default if there's no line.
@@ -252,6 +264,8 @@ fn Block.item(self, kind: Kind, unit: Unit, inherited: Settings) -> Item {
     result.line_number == @head.number and is_count(result.count, @own_line("count"))
   }
 
+  claim if succeeds { is_opening(result.opening, @lines, unit) }
+
   claim if succeeds {
     if @own_line("bar") is some(own) {
       is_bar(result.piece.bar, own, unit)
@@ -329,8 +343,12 @@ fn Block.shape(self, kind: Kind, unit: Unit) -> Shape {
 }
 
 fn Block.opening(self, unit: Unit) -> Opening {
+  claim if succeeds { is_opening(result, @lines, unit) }
+
   var opening = Opening {}
-  for own in @lines {
+  for index, own in @lines {
+    invariant is_opening(opening, @lines[..index], unit)
+
     if own.keyword != "fit" { continue }
     given = own.fit(unit)
     if (given.length is not none and opening.length is not none)

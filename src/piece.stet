@@ -43,6 +43,15 @@ pub fn Piece.plan(self, unit: Unit) -> Plan {
   claim if succeeds { F64(result.forging.plain) == own_axis.plain_length.ceil() }
   claim if succeeds { F64(result.finished) == own_axis.length.ceil() }
 
+  // A scroll's overall size is the one that fitting goes by.
+  claim if succeeds { result.shape == @shape }
+  claim if succeeds {
+    match @shape {
+      :scroll(coil) => result.overall == @size_as(coil)
+      :collar(_) => result.overall is none
+    }
+  }
+
   // No piece is planned until it's known to be clear of itself.
   claim if succeeds {
     match @shape {
