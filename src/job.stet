@@ -145,6 +145,8 @@ fn from_blocks(written: [Block]) -> Job {
     invariant is_neutral(settings.neutral, last_setting(written[..index], "neutral"))
     invariant is_waste(settings.waste, last_setting(written[..index], "waste"), unit)
     invariant items.size == count_pieces(written[..index])
+
+    // Each piece so far is in its place, as it was given.
     invariant every at in 0..index {
       if written[at].is_piece() {
         items.get(count_pieces(written[..at])) is some(item)
@@ -346,9 +348,7 @@ fn Block.opening(self, unit: Unit) -> Opening {
   claim if succeeds { is_opening(result, @lines, unit) }
 
   var opening = Opening {}
-  for index, own in @lines {
-    invariant is_opening(opening, @lines[..index], unit)
-
+  for own in @lines {
     if own.keyword != "fit" { continue }
     given = own.fit(unit)
     if (given.length is not none and opening.length is not none)

@@ -17,6 +17,8 @@ pub fn fill<E>(limit: Size, most: Marks, guess: Int, size_at: fn(Marks) -> Size 
   var next = i128(guess), last_marks = 0, last_size = 0, tries = 0
   while too_many - enough > 1 {
     invariant 0 <= enough < too_many <= most + 1
+
+    // The answer stays between marks that were seen to fit, and marks that were seen not to.
     invariant enough == 0 or (size_at(enough) returns size and size <= limit)
     invariant too_many > most or (size_at(too_many) returns size and size > limit)
     decreases too_many - enough
