@@ -107,6 +107,7 @@ straight is refused, since its spirals are never shrunk to fit the length.
 **Reading the job.** Proved:
 - Each piece is in the job once. It has its own count, and its own bar, neutral axis and waste, or
   else the last ones above it, read in the job's unit. An indented line goes to the piece above it.
+- A piece's opening has the size that each of its `fit` lines gives.
 - A length that's accepted is within half a nanometre of the number that you wrote.
 
 Only tested: splitting the file into lines and words, what the words of a line mean, a piece's name,
@@ -123,13 +124,25 @@ that it's used or refused, and so are generated runs of settings between pieces.
   range of an arcsine, which is checked on every call.
 - A scroll isn't planned unless the search for collisions has passed it.
 
-Only tested: the measuring and that search, which use floats, the other refusals, and that a bar on
-such a collar's face can't meet itself. Textbook formulas check some cases. A separate slow model
-checks generated single, C and S scrolls and both kinds of collar, with a taper at either end or both,
-to 0.01 mm in length and stock, and 0.05 mm in clearance. That includes scrolls that only just
-collide, and tapers that run round corners. The model goes up to about 3.5 turns, a radius of 180 mm
-and a thickness of 12 mm. Larger pieces have only a few worked cases, a test that thinning an end
-never lengthens the blank, and one that they don't crash.
+Only tested: the measuring, the overall size and that search, which use floats, the other refusals,
+and that a bar on such a collar's face can't meet itself. Textbook formulas check some cases. A
+separate slow model checks generated single, C and S scrolls and both kinds of collar, with a taper at
+either end or both, to 0.01 mm in length and stock, and 0.05 mm in clearance and overall size. That
+includes scrolls that only just collide, and tapers that run round corners. The model goes up to about
+3.5 turns, a radius of 180 mm and a thickness of 12 mm. Larger pieces have only a few worked cases, a
+test that thinning an end never lengthens the blank, and one that they don't crash.
+
+**Fitting a scroll.** Proved, given the sizes that were measured:
+- A fitted scroll is no longer or higher than its opening.
+- Its fitted straight is a whole number of marks, and one mark more would make it too long.
+- Its fitted outer radius is a whole number of marks, and one mark more would make it too high, with
+  its own fitted straight if it has one.
+- Its cut, finished length and overall size are those that the piece gets if it has the fitted shape
+  and no `fit`. A piece with no `fit` is planned as it's written.
+
+Only tested: that the other radii keep their proportions and nothing else changes, that a scroll is
+refused only when it should be, and that the printed notes read back as the fitted shape. A slow model
+fits generated scrolls of up to 2 turns in both units, and pastes their notes back into the job.
 
 **Working out the blank.** Proved, given the length that was measured for the untapered part:
 - The blank holds all of the piece's metal and its waste allowance. A blank one rounding step and
@@ -143,6 +156,7 @@ never lengthens the blank, and one that they don't crash.
 - Each piece has one row, in the one table for its bar, with its own count and name.
 - The number in `Cut` is exactly the length of that piece's blank, and `Finished` is within 0.05 mm
   or 1/64 in of its measured length. Each taper has a note, made from its own end's stock.
+- A scroll's last note is made from its own overall size.
 - A table's totals are the sums of its rows, and together they cover the whole job.
 - When a job is run and the exit code is 0, what was printed is the list for the text that was read.
 
