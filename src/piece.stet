@@ -69,6 +69,10 @@ pub fn Piece.plan(self, unit: Unit) -> Plan {
   finished = measured.length.ceil().to_int(0, 4 * units.max_length)
     else panic("each taper adds less than a kilometre and a half")
 
+  // Without these steps, the claims about the two lengths need the prover's longer search.
+  prove F64(plain) == measured.plain_length.ceil()
+  prove F64(finished) == measured.length.ceil()
+
   overall: Extent? = match @shape {
     :scroll(coil) => {
       scroll.check_clearance(measured.stretches)
