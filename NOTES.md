@@ -1,14 +1,11 @@
 # Notes
 
 ## Open questions
-- **Is an opening compared with the scroll's own size, or with its `overall` note?** With its own
-  size. That matters only if the opening isn't a whole number of marks: a scroll that's 300.03 long
-  fits `fit length 300.05`, and its note, being rounded up, says 300.1.
-- **Which reason comes first, if a fitted scroll can't be made and is too long as well?** Both are
-  given, the usual one first. But if no radius is low enough, it's only called too high, since
-  spirals of one mark never open.
-- **Which radius is fitted, if several meet the rule?** Any one of them. Rounding the other radii or
-  the straight can make a scroll a little lower when its outer radius is a mark larger.
+- **Which unit are a fitted scroll's `spiral` and `straight` notes in, with `--show`?** Both. You
+  want to read every length in your rule's unit, but rule 8 needs lines that paste into the job,
+  which is read in its own. So the line stays as it is, and a comment gives its lengths in the other
+  unit: `straight 195.9  # 7-23/32 in`. Those go to the nearest mark, as a taper's do, so a scroll
+  that's made to them, and not to the line, can be a little over its opening.
 
 ## Rules that must always hold
 1. My blank is never short: it holds all the metal of the finished piece, and my waste allowance.
@@ -22,6 +19,8 @@
 7. A fitted scroll is never longer or higher than the opening that I gave.
 8. If I write its printed spirals and straight into the job in place of fitting, I get the same cut,
    finished length and overall size.
+9. `--show` never changes a piece's shape, or whether it can be made.
+10. Without `--show`, or with the job's own unit, nothing in my list is converted or rounded anew.
 
 ## Other rules
 - A piece's volume is that of the straight bar before bending, whose cross sections keep their spacing
@@ -47,6 +46,10 @@
   nearest mark. With both, each radius is judged with its own fitted straight.
 - Only the fitted shape is judged, except that a pattern has to open. Spirals that fill the height are
   never shrunk to make the length fit.
+- An opening is compared with the scroll's own size, and not with its `overall` note.
+- A fitted scroll that can't be made and is too long as well gets both reasons, the usual one first.
+  But if no radius is low enough, it's only called too high.
+- If several radii meet the rule for `fit height`, any one of them may be fitted.
 - `fit` on a collar or at the margin is a mistake, and so are a size of 0, the same `fit` twice, and
   `fit length` with `straight`.
 - A gap that's as wide as its bundle is refused.
@@ -55,6 +58,12 @@
   `waste` replaces the job's. The length to draw out for a taper includes no waste.
 - A flat bar is listed as the same stock whether it's bent on the flat or on edge.
 - Finished lengths and lengths to draw out are shown to the nearest 0.1 mm or 1/32 in.
+- With `--show`, a cut, a finished length, a length to draw out and an overall size are each rounded
+  once, from the length itself, as for a job in that unit. A total adds up the cuts as shown.
+- In the other unit, a taper's length and tip go to the nearest mark, and halves go up. So a tip under
+  half a mark shows as 0.
+- A bar's name, mistakes, refusals and the marks that a scroll is fitted to stay in the job's unit.
+- `--show` takes just `in` or `mm`. Anything else is a mistake, which is reported before the job is read.
 - Lengths are read to the nearest nanometre, and other numbers to the nearest millionth.
 - To keep the arithmetic exact and memory bounded, a length or a piece's untapered part is at most a
   kilometre, a spiral has at most 1,000 turns, a count is at most 1,000,000, and waste at most 100%.

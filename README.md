@@ -92,6 +92,9 @@ wouldn't fit. The other radii keep their proportions, to the nearest mark. Turns
 as you wrote them. It's the fitted shape that has to be possible, and a scroll that's too long with no
 straight is refused, since its spirals are never shrunk to fit the length.
 
+It's the scroll's own size that has to fit. `overall` is rounded up, so it can pass an opening that
+lies between two marks: a scroll that's 300.03 long fits `fit length 300.05`, and its note says 300.1.
+
 ## Limits
 
 - A fishtail is judged as a whole, with straight sides: it may spread wider than the bar, if on the
