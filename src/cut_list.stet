@@ -1,4 +1,7 @@
 // The cut list: a table for each size of bar, in the order that the job first uses them.
+//
+// Throughout, `unit` is the one that the job is written in, and `shown` is that of the smith's
+// rule.
 import unicode
 import ./bar { Bar, Taper }
 import ./blank { is_enough, marks_tapers }
@@ -16,37 +19,41 @@ data Row { item: Item, plan: Plan }
 // The pieces that are cut from one size of bar, how many blanks they take, and how much bar.
 data Table { stock: Bar, rows: List<Row>, blanks: Int, total: i128 }
 
-pub fn write(work: Job) -> Text {
+pub fn write(work: Job, shown: Unit) -> Text {
   // There's a list just if every piece can be made.
-  claim fails == (count_refused(work.items, work.unit) > 0)
+  claim fails == (count_refused(work.items, work.unit, shown) > 0)
 
-  tabulate(plan_all(work)).map(table => table.text(work.unit)).join("\n")
+  tabulate(plan_all(work, shown)).map(table => table.text(work.unit, shown)).join("\n")
 }
 
-spec fn count_refused(items: [Item], unit: Unit) -> Int {
-  items.count(item => not item.plan(unit) succeeds)
+spec fn count_refused(items: [Item], unit: Unit, shown: Unit) -> Int {
+  items.count(item => not item.plan(unit, shown) succeeds)
 }
 
 // A list with a piece left out could be taken for the whole job, so one refusal stops it all.
-fn plan_all(work: Job) -> List<Row> {
+fn plan_all(work: Job, shown: Unit) -> List<Row> {
   claim if succeeds { result.map(row => row.item) == work.items }
   claim if succeeds {
-    every row in result { row.plan == row.item.plan(work.unit) }
+    every row in result { row.plan == row.item.plan(work.unit, shown) }
   }
 
   // The list is refused just if some piece is, with a message for each such piece.
-  claim fails == (count_refused(work.items, work.unit) > 0)
-  claim if fails Refused { messages } { messages.size == count_refused(work.items, work.unit) }
+  claim fails == (count_refused(work.items, work.unit, shown) > 0)
+  claim if fails Refused { messages } {
+    messages.size == count_refused(work.items, work.unit, shown)
+  }
 
   var rows = List<Row>(), messages = List<Text>()
   for index, item in work.items {
     // Until a piece is refused, each one so far has its row.
     invariant if messages.is_empty() { rows.map(row => row.item) == work.items[..index] }
-    invariant every row in rows { row.item.plan(work.unit) returns plan and plan == row.plan }
+    invariant every row in rows {
+      row.item.plan(work.unit, shown) returns plan and plan == row.plan
+    }
 
-    invariant messages.size == count_refused(work.items[..index], work.unit)
+    invariant messages.size == count_refused(work.items[..index], work.unit, shown)
 
-    plan = item.plan(work.unit) catch refusal {
+    plan = item.plan(work.unit, shown) catch refusal {
       reason = refusal.reason(work.unit)
       messages.push("line {item.line_number}: {item.name} can't be made: {reason}")
       continue
@@ -159,51 +166,52 @@ fn bar_name(stock: Bar, unit: Unit) -> Text {
 
 const alignments: [unicode.Align] = [:right, :right, :right]
 
-fn Table.text(self, unit: Unit) -> Text {
+fn Table.text(self, unit: Unit, shown: Unit) -> Text {
   // The heading has the table's own bar and totals, and all of its cells follow.
   claim result
     == "{bar_name(@stock, unit)}: {@blanks.with_noun("blank", "blanks")}, "
-      + "{unit.show(@total)} {unit.symbol} total\n"
-      + unicode.format_table(@cells(unit), alignments)
+      + "{shown.show(@total)} {shown.symbol} total\n"
+      + unicode.format_table(@cells(unit, shown), alignments)
 
-  summary = "{@blanks.with_noun("blank", "blanks")}, {unit.show(@total)} {unit.symbol} total"
-  "{bar_name(@stock, unit)}: {summary}\n" + unicode.format_table(@cells(unit), alignments)
+  summary = "{@blanks.with_noun("blank", "blanks")}, {shown.show(@total)} {shown.symbol} total"
+  "{bar_name(@stock, unit)}: {summary}\n" + unicode.format_table(@cells(unit, shown), alignments)
 }
 
-fn Table.cells(self, unit: Unit) -> List<List<Text>> {
+fn Table.cells(self, unit: Unit, shown: Unit) -> List<List<Text>> {
   // Below the titles, each piece has one line, and then its own notes.
-  claim result.size > 0 and result[1..] == @rows.flat_map(row => row.cells(unit))
+  claim result.size > 0 and result[1..] == @rows.flat_map(row => row.cells(unit, shown))
 
   var cells: List<List<Text>> = [["Qty", "Cut", "Finished", "Piece"]]
-  for row in @rows { cells += row.cells(unit) }
+  for row in @rows { cells += row.cells(unit, shown) }
   cells
 }
 
-fn Row.cells(self, unit: Unit) -> List<List<Text>> {
+fn Row.cells(self, unit: Unit, shown: Unit) -> List<List<Text>> {
   // The cut that's printed is exactly the one that was planned, if that's a whole number of steps.
   claim result.first() is some([count, cut, finished, name])
     and count == "{@item.count}"
-    and (@plan.blank.cut % unit.cut_step != 0 or units.is_exactly(cut, unit.size, @plan.blank.cut))
-    and units.is_close_to(finished, unit.size, @plan.finished, unit.shown_step)
+    and (@plan.blank.cut % shown.cut_step != 0
+      or units.is_exactly(cut, shown.size, @plan.blank.cut))
+    and units.is_close_to(finished, shown.size, @plan.finished, shown.shown_step)
     and name == @item.name
-  claim result[1..] == @notes(unit).map(note => note_cells(note))
+  claim result[1..] == @notes(unit, shown).map(note => note_cells(note))
 
-  finished = unit.show_rounded(@plan.finished)
+  finished = shown.show_rounded(@plan.finished)
   var cells: List<List<Text>> = [
-    ["{@item.count}", unit.show(@plan.blank.cut), finished, @item.name],
+    ["{@item.count}", shown.show(@plan.blank.cut), finished, @item.name],
   ]
-  cells + @notes(unit).map(note => note_cells(note))
+  cells + @notes(unit, shown).map(note => note_cells(note))
 }
 
-fn Row.notes(self, unit: Unit) -> List<Text> {
+fn Row.notes(self, unit: Unit, shown: Unit) -> List<Text> {
   // The taper notes come first, and a scroll's size comes last.
-  spec tapers = taper_notes(self, unit)
+  spec tapers = taper_notes(self, unit, shown)
   claim result.size >= tapers.size and result[..tapers.size] == tapers
-  claim if @plan.overall is some(size) { result.last() == overall_note(size, unit) }
+  claim if @plan.overall is some(size) { result.last() == overall_note(size, shown) }
 
-  var notes = taper_notes(self, unit)
+  var notes = taper_notes(self, unit, shown)
   if @plan.shape is :scroll(fitted) { notes += fit_notes(@item, fitted, unit) }
-  if @plan.overall is some(size) { notes.push(overall_note(size, unit)) }
+  if @plan.overall is some(size) { notes.push(overall_note(size, shown)) }
   notes
 }
 
@@ -227,14 +235,15 @@ fn fit_notes(item: Item, fitted: Scroll, unit: Unit) -> List<Text> {
   notes
 }
 
-fn overall_note(size: Extent, unit: Unit) -> Text {
-  "overall {unit.show_rounded_up(size.length)}x{unit.show_rounded_up(size.height)}"
+fn overall_note(size: Extent, shown: Unit) -> Text {
+  "overall {shown.show_rounded_up(size.length)}x{shown.show_rounded_up(size.height)}"
 }
 
 // The number that the smith cuts to is never short of the piece's metal and its own waste.
-pub proof fn printed_cut_is_enough(item: Item, unit: Unit) {
-  claim if item.plan(unit) returns plan and (Row { item, plan }).cells(unit) returns cells {
-    units.is_exactly(cells[0][1], unit.size, plan.blank.cut)
+pub proof fn printed_cut_is_enough(item: Item, unit: Unit, shown: Unit) {
+  claim if item.plan(unit, shown) returns plan
+      and (Row { item, plan }).cells(unit, shown) returns cells {
+    units.is_exactly(cells[0][1], shown.size, plan.blank.cut)
       and is_enough(plan.blank.cut, plan.forging, item.piece.waste)
   }
 }
@@ -242,41 +251,49 @@ pub proof fn printed_cut_is_enough(item: Item, unit: Unit) {
 fn note_cells(note: Str) -> List<Text> { ["", "", "", "  {note}"] }
 
 // Tells the smith how much of each end of the blank to draw out.
-fn taper_notes(row: Row, unit: Unit) -> List<Text> {
+fn taper_notes(row: Row, unit: Unit, shown: Unit) -> List<Text> {
   // Each taper has a note, with the stock for that end.
   claim if row.plan.forging.first_taper is some(taper) {
-    notes_end(result, "first end", taper, row.plan.blank.first_stock, unit)
+    notes_end(result, "first end", taper, row.plan.blank.first_stock, unit, shown)
   }
 
   claim if row.plan.forging.second_taper is some(taper)
       and marks_tapers(row.plan.blank, row.plan.forging) {
-    notes_end(result, "second end", taper, row.plan.blank.second_stock, unit)
+    notes_end(result, "second end", taper, row.plan.blank.second_stock, unit, shown)
   }
 
   forging = row.plan.forging
   blank = row.plan.blank
   if forging.first_taper is some(taper) and forging.second_taper == taper {
-    return [taper_note("each end", taper, blank.first_stock, unit)]
+    return [taper_note("each end", taper, blank.first_stock, unit, shown)]
   }
 
   var notes = List<Text>()
   if forging.first_taper is some(taper) {
-    notes.push(taper_note("first end", taper, blank.first_stock, unit))
+    notes.push(taper_note("first end", taper, blank.first_stock, unit, shown))
   }
 
   if forging.second_taper is some(taper) {
-    notes.push(taper_note("second end", taper, blank.second_stock, unit))
+    notes.push(taper_note("second end", taper, blank.second_stock, unit, shown))
   }
 
   notes
 }
 
-fn notes_end(notes: [Text], end: Str, taper: Taper, stock: Length, unit: Unit) -> Bool {
-  notes.has(taper_note(end, taper, stock, unit))
-    or notes.has(taper_note("each end", taper, stock, unit))
+fn notes_end(
+  notes: [Text],
+  end: Str,
+  taper: Taper,
+  stock: Length,
+  unit: Unit,
+  shown: Unit,
+) -> Bool {
+  notes.has(taper_note(end, taper, stock, unit, shown))
+    or notes.has(taper_note("each end", taper, stock, unit, shown))
 }
 
-fn taper_note(end: Str, taper: Taper, stock: Length, unit: Unit) -> Text {
-  tip = "{unit.show(taper.tip_width)}x{unit.show(taper.tip_thickness)}"
-  "{end}: draw {unit.show_rounded(stock)} out to {unit.show(taper.length)}, ending at {tip}"
+fn taper_note(end: Str, taper: Taper, stock: Length, unit: Unit, shown: Unit) -> Text {
+  length = shown.show_given(taper.length, unit)
+  tip = "{shown.show_given(taper.tip_width, unit)}x{shown.show_given(taper.tip_thickness, unit)}"
+  "{end}: draw {shown.show_rounded(stock)} out to {length}, ending at {tip}"
 }

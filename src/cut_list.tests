@@ -78,9 +78,12 @@ fn Wedge.line(self, stock: Stock) -> Text {
   if self is :plain { "  taper none\n" } else { "  taper {@length} to {stock.width}x0\n" }
 }
 
-fn Wedge.note(self, end: Str, stock: Stock) -> List<Text> {
+fn Wedge.note(self, end: Str, stock: Stock, unit: Unit, shown: Unit) -> List<Text> {
   if self is :plain { return [] }
-  ["{end} end: draw {@length / 2} out to {@length}, ending at {stock.width}x0"]
+  drawn = nearest_text(F64(@length / 2), unit, shown)
+  length = nearest_text(F64(@length), unit, shown)
+  width = nearest_text(F64(stock.width), unit, shown)
+  ["{end} end: draw {drawn} out to {length}, ending at {width}x0"]
 }
 
 // The length of the axis through the wedge, in which it moves out by `offset`.
@@ -94,30 +97,50 @@ fn marks_text(marks: Int, unit: Unit) -> Text {
   var above = marks % 32, below = 32
   if above == 0 { return "{marks / 32}" }
   while above % 2 == 0 { (above, below) = (above / 2, below / 2) }
-  "{marks / 32}-{above}/{below}"
+  "{marks / 32}-{above}/{below}".trim_prefix("0-")
+}
+
+// How many of the marks that are shown make up one of the job's units.
+table marks_per_unit(unit: Unit, shown: Unit) -> F64 {
+  :millimetre | :millimetre => 10.0
+  :inch       | :millimetre => 254.0
+  :millimetre | :inch       => 32.0 / 25.4
+  :inch       | :inch       => 32.0
+}
+
+fn nearest_text(length: F64, unit: Unit, shown: Unit) -> Text {
+  marks_text(whole((length * marks_per_unit(unit, shown)).round()), shown)
 }
 
 // `cut` is in the marks that `marks_text` writes.
 data Expected { heading: Text, count: Int, cut: Int, lines: List<Text> }
 
-fn Entry.expected(self, name: Str, chosen: Choices, stock: Stock, unit: Unit) -> Expected {
+fn Entry.expected(
+  self,
+  name: Str,
+  chosen: Choices,
+  stock: Stock,
+  unit: Unit,
+  shown: Unit,
+) -> Expected {
   offset = F64((chosen.neutral else 5) * stock.thickness) / 10.0
   tapered = F64(@first.length + @second.length)
   plain = 72.0 + tau * offset - tapered
   axis = plain + @first.slant(offset) + @second.slant(offset)
   waste = chosen.waste else :nothing
   needed = (plain + tapered / 2.0) * F64(100 + waste.percent) / 100.0 + F64(waste.length)
-  (cut, finished) = match unit {
-    :millimetre => (5.0 * (2.0 * needed).ceil(), (10.0 * axis).round())
-    :inch => ((32.0 * needed).ceil(), (32.0 * axis).round())
+  needed_marks = needed * marks_per_unit(unit, shown)
+  cut = match shown {
+    :millimetre => 5.0 * (needed_marks / 5.0).ceil()
+    :inch => needed_marks.ceil()
   }
 
   count = @count else 1
-  row = "{count} {marks_text(whole(cut), unit)} {marks_text(whole(finished), unit)} {name}"
+  row = "{count} {marks_text(whole(cut), shown)} {nearest_text(axis, unit, shown)} {name}"
   notes = if @first == @second {
-    @first.note("each", stock)
+    @first.note("each", stock, unit, shown)
   } else {
-    @first.note("first", stock) + @second.note("second", stock)
+    @first.note("first", stock, unit, shown) + @second.note("second", stock, unit, shown)
   }
 
   Expected { heading: stock.heading, count, cut: whole(cut), lines: [row] + notes }
@@ -125,17 +148,17 @@ fn Entry.expected(self, name: Str, chosen: Choices, stock: Stock, unit: Unit) ->
 
 fn whole(number: F64) -> Int { number.to_int() else panic("a collar is small") }
 
-fn expected_lines(pieces: [Expected], unit: Unit) -> List<Text> {
+fn expected_lines(pieces: [Expected], unit: Unit, shown: Unit) -> List<Text> {
   var headings = List<Text>(), lines = List<Text>()
   for piece in pieces { headings.push_unique(piece.heading) }
   for heading in headings {
     listed = pieces.filter(piece => piece.heading == heading)
     blanks = listed.sum(piece => piece.count)
     noun = if blanks == 1 { "blank" } else { "blanks" }
-    total = marks_text(listed.sum(piece => piece.count * piece.cut), unit)
+    total = marks_text(listed.sum(piece => piece.count * piece.cut), shown)
     if not lines.is_empty() { lines.push("") }
     lines.push(
-      "{heading} {unit.symbol}: {blanks.with_commas()} {noun}, {total} {unit.symbol} total"
+      "{heading} {unit.symbol}: {blanks.with_commas()} {noun}, {total} {shown.symbol} total"
     )
     lines.push("Qty Cut Finished Piece")
     lines += listed.flat_map(piece => piece.lines)
@@ -146,6 +169,7 @@ fn expected_lines(pieces: [Expected], unit: Unit) -> List<Text> {
 
 test "a job's list is the one that's worked out by hand" (
   unit: Unit,
+  shown: Unit,
   first_stock: Stock,
   entries: Entries,
 ) {
@@ -167,17 +191,17 @@ test "a job's list is the one that's worked out by hand" (
     text.add("{above.text("")}{name}\n  around 24x12\n{entry.own.text("  ")}")
     text.add(entry.first.line(stock) + entry.second.line(stock))
     if entry.count is some(count) { text.add("  count {count}\n") }
-    pieces.push(entry.expected(name, chosen, stock, unit))
+    pieces.push(entry.expected(name, chosen, stock, unit, shown))
   }
 
   printed =
-    write(job.parse(text)).lines().map(printed_line => printed_line.words().list().join(" "))
-  expect printed == expected_lines(pieces, unit)
+    write(job.parse(text), shown).lines().map(printed_line => printed_line.words().list().join(" "))
+  expect printed == expected_lines(pieces, unit, shown)
 }
 
 test "a total may be too large for 64 bits of nanometres" {
   // The axis is a circle of diameter 300,010, which is 942,509.2 round.
   huge = "collar\n  count 1000000\n  around round 300000\n"
-  list = write(job.parse("bar square 10\n" + huge.repeat(11)))
+  list = write(job.parse("bar square 10\n" + huge.repeat(11)), :millimetre)
   expect list.lines()[0] == "Square 10 mm: 11,000,000 blanks, 10367604500000 mm total"
 }

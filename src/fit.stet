@@ -10,15 +10,16 @@ import ./units { PositiveLength, Unit, max_length }
 // A scroll is fitted to the sides that are given.
 pub data Opening { length: PositiveLength? = none, height: PositiveLength? = none }
 
-// Plans the piece in its fitted shape, or as it's written if it has no opening.
-pub fn plan(written: Piece, opening: Opening, unit: Unit) -> Plan {
+// Plans the piece in its fitted shape, or as it's written if it has no opening. It's fitted in
+// marks of the job's `unit`, and only its blank is rounded in the unit that's `shown`.
+pub fn plan(written: Piece, opening: Opening, unit: Unit, shown: Unit) -> Plan {
   // The plan is the very one that the piece would get if its fitted shape had been written.
   claim if succeeds {
-    result == Piece { ..written, shape: result.shape }.plan(unit)
+    result == Piece { ..written, shape: result.shape }.plan(shown)
   }
 
   claim if opening.length is none and opening.height is none {
-    succeeds == (written.plan(unit) succeeds) and (fails or result.shape == written.shape)
+    succeeds == (written.plan(shown) succeeds) and (fails or result.shape == written.shape)
   }
 
   // A scroll is never longer or higher than its opening.
@@ -40,8 +41,8 @@ pub fn plan(written: Piece, opening: Opening, unit: Unit) -> Plan {
         > length
   }
 
-  :scroll(pattern) = written.shape else return written.plan(unit)
-  if opening == Opening {} { return written.plan(unit) }
+  :scroll(pattern) = written.shape else return written.plan(shown)
+  if opening == Opening {} { return written.plan(shown) }
   written.check_tapers_thin()
   pattern.check_opens()
 
@@ -51,7 +52,7 @@ pub fn plan(written: Piece, opening: Opening, unit: Unit) -> Plan {
   }
 
   is_too_long = opening.length is some(length) and written.size_as(fitted).length > length
-  made = Piece { ..written, shape: :scroll(fitted) }.plan(unit) catch refusal {
+  made = Piece { ..written, shape: :scroll(fitted) }.plan(shown) catch refusal {
     fail if is_too_long { Refusal.too_long_for_opening(refusal) } else { refusal }
   }
 

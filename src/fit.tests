@@ -8,7 +8,7 @@ fn item_of(lines: Str) -> job.Item {
 }
 
 fn fitted(lines: Str) -> Scroll {
-  :scroll(coil) = item_of(lines).plan(:millimetre).shape else panic("it's a scroll")
+  :scroll(coil) = item_of(lines).plan(:millimetre, :millimetre).shape else panic("it's a scroll")
   coil
 }
 
@@ -30,7 +30,8 @@ test "the straight is 0 if there's no room for one, and the scroll may still be 
 
 test "a straight that lies under its spiral adds no length" {
   coil = "spiral log from 8 to 40 turns 1.5"
-  size = item_of("scroll; {coil}").plan(:millimetre).overall else panic("it's a scroll")
+  size =
+    item_of("scroll; {coil}").plan(:millimetre, :millimetre).overall else panic("it's a scroll")
   expect fitted("scroll; {coil}; fit length {size.length}/{mm}").straight > 10 * mm
 }
 

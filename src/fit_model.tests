@@ -118,7 +118,7 @@ fn Sample.is_low_enough(self, radius: Int) -> Bool {
 // Returns the refusal that the program and the model agree on, or none if the scroll is fitted.
 fn compare(sample: Sample) -> Refusal? {
   item = sample.fitted_job().items[0]
-  plan = item.plan(sample.unit) catch refused {
+  plan = item.plan(sample.unit, sample.unit) catch refused {
     expect is_explained(sample, refused)
     return refused
   }
@@ -126,7 +126,7 @@ fn compare(sample: Sample) -> Refusal? {
   :scroll(coil) = plan.shape else panic("it's a scroll")
   radius = if sample.sides is :length { none } else { coil.spiral.outer / sample.nanometres(1) }
   straight = sample.straight_for(radius)
-  expect plan == sample.plain_job(radius, straight).items[0].plan(sample.unit)
+  expect plan == sample.plain_job(radius, straight).items[0].plan(sample.unit, sample.unit)
 
   size = plan.overall else panic("it's a scroll")
   expect sample.sides is :height(_) or size.length <= sample.nanometres(sample.length())
@@ -162,7 +162,7 @@ fn refusal_at(sample: Sample, radius: Int?) -> Refusal? {
   is_too_long = sample.sides is not :height(_)
     and sample.size(radius, straight).length > sample.nanometres(sample.length())
   item = sample.plain_job(radius, straight).items[0]
-  _ = item.plan(sample.unit) catch refused {
+  _ = item.plan(sample.unit, sample.unit) catch refused {
     return if is_too_long { :too_long_for_opening(refused) } else { refused }
   }
 
@@ -186,7 +186,7 @@ fn compare_pasted(sample: Sample, radius: Int?, straight: Int) {
 }
 
 fn printed(work: job.Job) -> List<Text> {
-  cut_list.write(work).lines().map(text => "{text.trim()}")
+  cut_list.write(work, work.unit).lines().map(text => "{text.trim()}")
 }
 
 test "a fitted scroll agrees with the model, and its notes can be pasted back" (sample: Sample) {

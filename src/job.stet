@@ -22,7 +22,7 @@ pub data Item {
   written_turns: List<Text>,
 }
 
-pub fn Item.plan(self, unit: Unit) -> Plan { fit.plan(@piece, @opening, unit) }
+pub fn Item.plan(self, unit: Unit, shown: Unit) -> Plan { fit.plan(@piece, @opening, unit, shown) }
 
 // `keywords` are those that this kind of piece takes, besides the ones that they all do. If its
 // ends are alike, a lone taper is for both.

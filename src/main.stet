@@ -28,7 +28,8 @@ fn main() -> u8 {
   claim result != 0
     or not cli.read<Options> returned _
     or any io.Reader.read_all(_, _) returned input {
-      input.utf8() is some(text) and io.printed() == cut_list.write(job.parse(text)).bytes
+      input.utf8() is some(text)
+        and io.printed() == cut_list.write(job.parse(text), job.parse(text).unit).bytes
     }
 
   claim if job.parse failed _ or cut_list.write failed _ {
@@ -45,7 +46,7 @@ fn main() -> u8 {
     return report(bad_input, "line {mistake.line_number}: {mistake.message}")
   }
 
-  list = cut_list.write(work) catch refused {
+  list = cut_list.write(work, work.unit) catch refused {
     for message in refused.messages { _ = report(cannot_be_made, message) }
     return cannot_be_made
   }

@@ -178,12 +178,13 @@ test "pieces of extreme sizes are planned or refused" (extremes: Extremes) {
 test "scrolls of extreme sizes are fitted or refused" (
   extremes: Extremes,
   unit: Unit,
+  shown: Unit,
   length: Scale?,
   height: Scale?,
 ) {
   set_time_limit(120s)
   opening = fit.Opening { length: length?.length, height: height?.length }
-  plan = fit.plan(extreme_piece(extremes), opening, unit) catch _ { return }
+  plan = fit.plan(extreme_piece(extremes), opening, unit, shown) catch _ { return }
   size = plan.overall else return
   if opening.length is some(most) { expect size.length <= most }
   if opening.height is some(most) { expect size.height <= most }

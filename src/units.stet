@@ -138,11 +138,29 @@ pub fn Unit.show(self, nanometres: i128) -> Text {
   panic("eight decimal places are finer than a nanometre")
 }
 
+// Halves go up.
+pub spec fn Unit.nearest_mark(self, nanometres: Int) -> Int {
+  below = nanometres - nanometres % @shown_step
+  if 2 * (nanometres - below) < @shown_step { below } else { below + @shown_step }
+}
+
 // Writes a measurement as closely as it can be marked on a bar.
 pub fn Unit.show_rounded(self, nanometres: Size) -> Text {
   claim is_close_to(result, @size, nanometres, step: @shown_step)
+  claim is_exactly(result, @size, @nearest_mark(nanometres))
 
   @show((nanometres + @shown_step / 2) / @shown_step * @shown_step)
+}
+
+// Writes a length that the smith gave in `given_in`. It's only rounded if that's another unit.
+pub fn Unit.show_given(self, length: Length, given_in: Unit) -> Text {
+  claim if given_in == self {
+    is_close_to(result, @size, length, step: 1)
+  } else {
+    is_exactly(result, @size, @nearest_mark(length))
+  }
+
+  if given_in == self { @show(length) } else { @show_rounded(length) }
 }
 
 // Writes a size as the first mark that's no smaller.

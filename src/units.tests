@@ -50,6 +50,19 @@ test "a size is rounded up to a mark, unless it's on one" {
   expect Unit.inch.show_rounded_up(25_400_001) == "1-1/32"
 }
 
+test "a length that was given in the other unit goes to the nearest mark, and halves go up" {
+  expect Unit.millimetre.show_given(19_050_000, :inch) == "19.1"
+  expect Unit.millimetre.show_given(6_350_000, :inch) == "6.4"
+  expect Unit.millimetre.show_given(19_049_999, :inch) == "19"
+  expect Unit.inch.show_given(396_875, :millimetre) == "1/32"
+  expect Unit.inch.show_given(396_874, :millimetre) == "0"
+}
+
+test "a length that was given in the same unit isn't rounded" {
+  expect Unit.millimetre.show_given(19_050_000, :millimetre) == "19.05"
+  expect Unit.inch.show_given(396_875, :inch) == "1/64"
+}
+
 test "a length reads back as it was written" (unit: Unit, length: Length) {
   expect unit.parse(unit.show(length)) == length
 }
