@@ -210,13 +210,14 @@ fn Row.notes(self, unit: Unit, shown: Unit) -> List<Text> {
   claim if @plan.overall is some(size) { result.last() == overall_note(size, shown) }
 
   var notes = taper_notes(self, unit, shown)
-  if @plan.shape is :scroll(fitted) { notes += fit_notes(@item, fitted, unit) }
+  if @plan.shape is :scroll(fitted) { notes += fit_notes(@item, fitted, unit, shown) }
   if @plan.overall is some(size) { notes.push(overall_note(size, shown)) }
   notes
 }
 
-// Gives what was worked out, as lines that can be pasted into a job.
-fn fit_notes(item: Item, fitted: Scroll, unit: Unit) -> List<Text> {
+// Gives what was worked out, as lines that can be pasted into the job. So they stay in its unit,
+// and a comment gives their lengths in the other.
+fn fit_notes(item: Item, fitted: Scroll, unit: Unit, shown: Unit) -> List<Text> {
   var notes = List<Text>()
   if item.opening.height is not none {
     for index, turns in item.written_turns {
@@ -227,12 +228,23 @@ fn fit_notes(item: Item, fitted: Scroll, unit: Unit) -> List<Text> {
       }
 
       radii = "from {unit.show(spiral.eye)} to {unit.show(spiral.outer)}"
-      notes.push("spiral {spiral.growth.word} {radii} turns {turns}")
+      converted = "from {shown.show_rounded(spiral.eye)} to {shown.show_rounded(spiral.outer)}"
+      notes.push(
+        with_comment("spiral {spiral.growth.word} {radii} turns {turns}", converted, unit, shown)
+      )
     }
   }
 
-  if item.opening.length is not none { notes.push("straight {unit.show(fitted.straight)}") }
+  if item.opening.length is not none {
+    converted = shown.show_rounded(fitted.straight)
+    notes.push(with_comment("straight {unit.show(fitted.straight)}", converted, unit, shown))
+  }
+
   notes
+}
+
+fn with_comment(job_line: Str, converted: Str, unit: Unit, shown: Unit) -> Text {
+  if shown == unit { job_line } else { "{job_line}  # {converted} {shown.symbol}" }
 }
 
 fn overall_note(size: Extent, shown: Unit) -> Text {

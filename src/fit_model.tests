@@ -24,6 +24,7 @@ type Sides = length | height(Straight) | both
 
 data Sample {
   unit: Unit,
+  shown: Unit,
   kind: Kind,
   coil: Coil,
   thickness: Thickness,
@@ -71,8 +72,36 @@ fn Sample.spiral_lines(self, radius: Int?) -> List<Text> {
 
 fn Sample.radius_text(self, written: Int, radius: Int?) -> Text {
   marks = radius else return "{written}"
-  nearest = (F64(written * marks) / F64(@coil.eye + @coil.widening)).round()
-  @unit.show(@nanometres(max(nearest.to_int() else panic("it's small"), 1)))
+  @unit.show(@nanometres(@scaled_radius(written, marks)))
+}
+
+fn Sample.scaled_radius(self, written: Int, radius: Int) -> Int {
+  nearest = (F64(written * radius) / F64(@coil.eye + @coil.widening)).round()
+  max(nearest.to_int() else panic("it's small"), 1)
+}
+
+// Writes a number of the job's marks as the nearest of the other unit's. An inch is 254 of the one
+// and 32 of the other.
+fn Sample.converted(self, marks: Int) -> Text {
+  (from, to) = if @unit is :millimetre { (254, 32) } else { (32, 254) }
+  nearest = (F64(marks * to) / F64(from)).round().to_int() else panic("it's small")
+  @shown.show(nearest * 25_400_000 / to)
+}
+
+fn Sample.note(self, job_line: Str, converted: Str) -> Text {
+  if @shown == @unit { job_line } else { "{job_line}  # {converted} {@shown.symbol}" }
+}
+
+fn Sample.spiral_notes(self, radius: Int) -> List<Text> {
+  var notes = List<Text>()
+  for index, job_line in @spiral_lines(radius) {
+    coil = @coils()[index]
+    eye = @converted(@scaled_radius(coil.eye, radius))
+    outer = @converted(@scaled_radius(coil.eye + coil.widening, radius))
+    notes.push(@note(job_line, "from {eye} to {outer}"))
+  }
+
+  notes
 }
 
 fn Sample.fitted_job(self) -> job.Job {
@@ -118,7 +147,7 @@ fn Sample.is_low_enough(self, radius: Int) -> Bool {
 // Returns the refusal that the program and the model agree on, or none if the scroll is fitted.
 fn compare(sample: Sample) -> Refusal? {
   item = sample.fitted_job().items[0]
-  plan = item.plan(sample.unit, sample.unit) catch refused {
+  plan = item.plan(sample.unit, sample.shown) catch refused {
     expect is_explained(sample, refused)
     return refused
   }
@@ -126,7 +155,8 @@ fn compare(sample: Sample) -> Refusal? {
   :scroll(coil) = plan.shape else panic("it's a scroll")
   radius = if sample.sides is :length { none } else { coil.spiral.outer / sample.nanometres(1) }
   straight = sample.straight_for(radius)
-  expect plan == sample.plain_job(radius, straight).items[0].plan(sample.unit, sample.unit)
+  expect plan.shape == item.plan(sample.unit, sample.unit).shape
+  expect plan == sample.plain_job(radius, straight).items[0].plan(sample.unit, sample.shown)
 
   size = plan.overall else panic("it's a scroll")
   expect sample.sides is :height(_) or size.length <= sample.nanometres(sample.length())
@@ -162,7 +192,7 @@ fn refusal_at(sample: Sample, radius: Int?) -> Refusal? {
   is_too_long = sample.sides is not :height(_)
     and sample.size(radius, straight).length > sample.nanometres(sample.length())
   item = sample.plain_job(radius, straight).items[0]
-  _ = item.plan(sample.unit, sample.unit) catch refused {
+  _ = item.plan(sample.unit, sample.shown) catch refused {
     return if is_too_long { :too_long_for_opening(refused) } else { refused }
   }
 
@@ -172,21 +202,29 @@ fn refusal_at(sample: Sample, radius: Int?) -> Refusal? {
 // The notes come just before the size. With them in place of `fit`, the list only loses those
 // notes.
 fn compare_pasted(sample: Sample, radius: Int?, straight: Int) {
-  spirals = sample.spiral_lines(radius)
-  straight_line = "straight {sample.unit.show(sample.nanometres(straight))}"
+  spirals = if radius is some(marks) {
+    sample.spiral_notes(marks)
+  } else {
+    sample.spiral_lines(none)
+  }
+
+  straight_line = sample.note(
+    "straight {sample.unit.show(sample.nanometres(straight))}",
+    sample.converted(straight),
+  )
   notes: List<Text> = match sample.sides {
     :length => [straight_line]
     :height(_) => spirals
     :both => spirals + [straight_line]
   }
 
-  pasted = printed(sample.job(spirals + [straight_line]))
+  pasted = printed(sample.job(spirals + [straight_line]), sample.shown)
   last = pasted.size - 1
-  expect printed(sample.fitted_job()) == pasted[..last] + notes + pasted[last..]
+  expect printed(sample.fitted_job(), sample.shown) == pasted[..last] + notes + pasted[last..]
 }
 
-fn printed(work: job.Job) -> List<Text> {
-  cut_list.write(work, work.unit).lines().map(text => "{text.trim()}")
+fn printed(work: job.Job, shown: Unit) -> List<Text> {
+  cut_list.write(work, shown).lines().map(text => "{text.trim()}")
 }
 
 test "a fitted scroll agrees with the model, and its notes can be pasted back" (sample: Sample) {
@@ -198,6 +236,7 @@ const open_coil = Coil { growth: :logarithmic, eye: 8, widening: 32, quarters: 6
 
 const infill = Sample {
   unit: :millimetre,
+  shown: :millimetre,
   kind: :c(none),
   coil: open_coil,
   thickness: 60,
@@ -207,16 +246,18 @@ const infill = Sample {
   spare: 2550,
 }
 
-test "each kind of scroll is fitted to each kind of opening, in each unit" {
+test "each kind of scroll is fitted to each kind of opening, and shown, in each unit" {
   set_time_limit(120s)
   far = Coil { growth: :archimedean, eye: 7, widening: 20, quarters: 5 }
   kind = each(Kind.scroll, :c(none), :c(far), :s(none), :s(far))
   sides = each(Sides.length, :height(1500), :both)
   unit = each(Unit.all)
+  shown = each(Unit.all)
 
   // A pattern in inches is over three times as many marks, so it needs a longer opening.
   coil = Coil { ..open_coil, eye: 3, widening: 12 }
-  expect compare(Sample { ..infill, unit, kind, coil, sides, thickness: 20, spare: 3000 }) is none
+  expect compare(Sample { ..infill, unit, shown, kind, coil, sides, thickness: 20, spare: 3000 })
+    is none
 }
 
 test "each outcome of fitting is reached" {
