@@ -33,7 +33,8 @@ waste, and is rounded up to 0.5 mm or 1/32 in. `Finished` is the length of the n
 rounded up to a mark of 0.1 mm or 1/32 in. Its length runs along the straight, or for an S, along the
 line between the spirals' centres.
 
-It exits with 1 if a piece can't be made, 2 if the job can't be read, and 3 if the list can't be written.
+It exits with 1 if a piece can't be made, 2 if the job or an option can't be read, and 3 if the list
+can't be written.
 
 ## Writing a job
 
@@ -94,6 +95,35 @@ straight is refused, since its spirals are never shrunk to fit the length.
 
 It's the scroll's own size that has to fit. `overall` is rounded up, so it can pass an opening that
 lies between two marks: a scroll that's 300.03 long fits `fit length 300.05`, and its note says 300.1.
+
+## Showing the list in another unit
+
+If your rule isn't in the drawing's unit, add `--show in` or `--show mm`. The job is still read in its
+own `units`. With the first job above saved as finial.job,
+
+    tmp/main --show in finial.job
+
+prints:
+
+    Flat 20 x 6 mm: 2 blanks, 27-1/8 in total
+    Qty      Cut  Finished  Piece
+      2  13-9/16   14-7/32  scroll Finial
+                              first end: draw 2-3/8 out to 3-5/32, ending at 1-3/16x1/16
+                              overall 6-19/32x3-7/32
+
+`Cut`, `Finished`, the length to draw out and `overall` are rounded as they are for a job in that
+unit, and the total adds up the cuts as shown. A taper's length and tip go to the nearest 0.1 mm or
+1/32 in, and halves go up. The bar's name, mistakes and refusals stay in the job's unit.
+
+A scroll is still fitted in the marks of the job's unit. Its `spiral` and `straight` notes stay in
+that unit too, so that you can paste them into the job, and a comment gives their lengths to the
+nearest mark on your rule:
+
+    spiral log from 10 to 49.9 turns 1.5  # from 13/32 to 1-31/32 in
+    straight 195.9  # 7-23/32 in
+
+An opening is seldom a whole number of the other unit's marks, so `overall` can pass it: the Infill's
+300x90 shows as 11-13/16x3-9/16.
 
 ## Limits
 

@@ -31,8 +31,8 @@ pub fn Line.mistake(self, message: Str) -> Mistake { Mistake { line_number: @num
 fn Line.expected(self, forms: Str) -> Mistake { @mistake("expected {forms}") }
 
 pub fn Line.unit(self) -> Unit {
-  Unit.all.first_where(unit => @values.size == 1 and @values[0] == unit.symbol)
-    else fail @expected("`units mm` or `units in`")
+  if @values is [word] and Unit.from_symbol(word) is some(unit) { return unit }
+  fail @expected("`units mm` or `units in`")
 }
 
 pub fn Line.count(self) -> Count {

@@ -136,18 +136,19 @@ table Impossible | lines: Str                                         | reason: 
   vast           | "s-scroll; spiral log from 90000 to 90001 turns 0.01; fit length 1000000" | "it would need a radius or a straight of a kilometre"
 }
 
-test "each refusal gives its own reason" with scenarios {
+test "each refusal gives its own reason, whichever unit is shown" with scenarios {
   piece = each(Impossible.all)
+  options = each("", "--show in")
   with_tool(() => {
-    answer = run_command("", input: "bar square 6\n" + piece.lines.replace(";", "\n"))
+    answer = run_command(options, input: "bar square 6\n" + piece.lines.replace(";", "\n"))
     expect answer.exit_code == 1 and answer.stdout == ""
     expect answer.stderr.contains("can't be made: {piece.reason}")
   })
 }
 
-fn expect_list(input: Str, stdout: Str) {
+fn expect_list(input: Str, stdout: Str, options: Str = "") {
   with_tool(() => {
-    expect run_command("", input: input) == CommandResult { stdout: stdout + "\n" }
+    expect run_command(options, input: input) == CommandResult { stdout: stdout + "\n" }
   })
 }
 
@@ -281,4 +282,172 @@ test "a pattern that's too small for its bar and taper is enlarged, in inches" w
                                overall 4-5/8x4-1/2
     """
   expect_list(input, list)
+}
+
+test "a cut that's shown in inches is rounded up from the metal, and not from the cut in mm"
+    with scenarios {
+  input = """
+    bar flat 20x6
+    waste 3
+    scroll Finial
+      count 2
+      spiral log from 6 to 45 turns 1.75
+      straight 120
+      taper 80 to 30x1.5
+    """
+  list = """
+    Flat 20 x 6 mm: 2 blanks, 27-1/8 in total
+    Qty      Cut  Finished  Piece
+      2  13-9/16   14-7/32  scroll Finial
+                              first end: draw 2-3/8 out to 3-5/32, ending at 1-3/16x1/16
+                              overall 6-19/32x3-7/32
+    """
+  expect_list(input, list, options: "--show in")
+}
+
+test "a job in inches is shown in millimetres, where a tip of 3/4 goes up to 19.1" with scenarios {
+  input = """
+    units in
+    bar flat 3/4x1/4
+    waste 1/8
+    c-scroll Infill
+      count 6
+      spiral log from 3/8 to 1-3/4 turns 1.5
+      straight 5
+      taper 3 to 3/4x1/16
+    """
+  list = """
+    Flat 3/4 x 1/4 in: 6 blanks, 3321 mm total
+    Qty    Cut  Finished  Piece
+      6  553.5     607.3  c-scroll Infill
+                            each end: draw 47.6 out to 76.2, ending at 19.1x1.6
+                            overall 222x82.9
+    """
+  expect_list(input, list, options: "--show mm")
+}
+
+test "each bar of a job file keeps its name, and its total adds up the cuts as shown"
+    with scenarios {
+  input = """
+    bar round 10
+    s-scroll Brace
+      spiral archimedean from 12 to 60 turns 2
+      spiral archimedean from 10 to 35 turns 1.25
+      straight 93
+      taper 100 to 2
+      taper 60 to 0
+    collar Band
+      count 12
+      bar flat 12x4
+      around 20x12
+    collar Ring
+      count 5
+      bar flat 12x4
+      around round 21
+    """
+  list = """
+    Round 10 mm: 1 blank, 28-1/16 in total
+    Qty      Cut  Finished  Piece
+      1  28-1/16  31-15/16  s-scroll Brace
+                              first end: draw 1-5/8 out to 3-15/16, ending at 3/32x3/32
+                              second end: draw 25/32 out to 2-3/8, ending at 0x0
+                              overall 9-19/32x4-13/16
+
+    Flat 12 x 4 mm: 17 blanks, 51-27/32 in total
+    Qty     Cut  Finished  Piece
+     12  3-1/32         3  collar Band
+      5  3-3/32    3-3/32  collar Ring
+    """
+  with_tool(() => {
+    scenarios.write_file("gate.job", input)
+    expect run_command("--show in gate.job") == CommandResult { stdout: list + "\n" }
+  })
+}
+
+test "a cut that's shown in millimetres goes to the next half" with scenarios {
+  input = """
+    units in
+    bar flat 1/2x1/8
+    collar Band
+      count 40
+      around 1x1/2
+    """
+  list = """
+    Flat 1/2 x 1/8 in: 40 blanks, 3460 mm total
+    Qty   Cut  Finished  Piece
+     40  86.5      86.2  collar Band
+    """
+  expect_list(input, list, options: "--show mm")
+}
+
+test "showing a job in its own unit doesn't round its tapers" with scenarios {
+  input = """
+    bar square 10
+    scroll Hook
+      spiral log from 8 to 40 turns 1.25
+      straight 100
+      taper 70.25 to 1.25
+    """
+  list = """
+    Square 10 mm: 1 blank, 244 mm total
+    Qty  Cut  Finished  Piece
+      1  244     287.4  scroll Hook
+                          first end: draw 26.7 out to 70.25, ending at 1.25x1.25
+                          overall 146.5x79.8
+    """
+  expect_list(input, list, options: each("", "--show mm"))
+}
+
+test "a fitted scroll's lines stay in the job's unit, with a comment in the other" with scenarios {
+  input = """
+    bar flat 20x6
+    c-scroll Infill
+      count 8
+      spiral log from 8 to 40 turns 1.5
+      taper 70 to 20x1
+      fit length 300
+      fit height 90
+    """
+  list = """
+    Flat 20 x 6 mm: 8 blanks, 207 in total
+    Qty     Cut  Finished  Piece
+      8  25-7/8   28-5/32  c-scroll Infill
+                             each end: draw 1-19/32 out to 2-3/4, ending at 25/32x1/32
+                             spiral log from 10 to 49.9 turns 1.5  # from 13/32 to 1-31/32 in
+                             straight 195.9  # 7-23/32 in
+                             overall 11-13/16x3-9/16
+    """
+  expect_list(input, list, options: "--show in")
+}
+
+test "mistakes and refusals stay in the job's unit" with scenarios {
+  stub = "bar square 10\nscroll Stub\n  spiral log from 8 to 40 turns 1.25\n  taper 5 to 0\n"
+  with_tool(() => {
+    expect run_command("--show in", input: stub) == CommandResult {
+      exit_code: 1,
+      stderr: "scrollstock: line 2: scroll Stub can't be made: "
+        + "the taper of 5 mm to 0x0 is too short to lose that much thickness\n",
+    }
+
+    mistaken = "bar square 10\ncollar\n  around 20x0\n"
+    answer = run_command("--show in", input: mistaken)
+    expect answer.exit_code == 2 and answer == run_command("", input: mistaken)
+  })
+}
+
+const band = "bar flat 12x4\ncollar Band\n  around 20x12\n"
+
+test "any other unit is named as a mistake, and there's no cut list" with scenarios {
+  word = each("cm", "inch", "millimetre", "IN", "collars.job", "")
+  stderr = "scrollstock: expected `--show mm` or `--show in`, not `{word}`\n"
+  with_tool(() => {
+    expect run_command("--show={word}", input: band) == CommandResult { exit_code: 2, stderr }
+  })
+}
+
+test "`--show` with no unit exits with 2" with scenarios {
+  with_tool(() => {
+    answer = run_command(each("--show", "collars.job --show"), input: band)
+    expect answer.exit_code == 2 and answer.stdout == "" and answer.stderr.contains("--show")
+  })
 }

@@ -20,6 +20,12 @@ pub table Unit | symbol: Str | size: PositiveLength | cut_step: PositiveLength
   inch       | "in" | 25_400_000 | 793_750 | 793_750
 }
 
+pub fn Unit.from_symbol(word: Str) -> Unit? {
+  claim every unit: Unit { (result == unit) == (unit.symbol == word) }
+
+  Unit.all.first_where(unit => unit.symbol == word)
+}
+
 pub spec data Ratio { numerator: Int, denominator: Int }
 
 // What a smith takes a number such as 12, 0.75, 3/8 or 1-1/2 to mean.
