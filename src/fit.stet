@@ -60,6 +60,29 @@ pub fn plan(written: Piece, opening: Opening, unit: Unit, shown: Unit) -> Plan {
   made
 }
 
+// Whichever unit is shown, the same pieces can be made, and they come out the same.
+pub proof fn showing_changes_only_the_cut(
+  written: Piece,
+  opening: Opening,
+  unit: Unit,
+  one: Unit,
+  other: Unit,
+) {
+  claim not (plan(written, opening, unit, one) fails
+    and plan(written, opening, unit, other) succeeds)
+  claim if plan(written, opening, unit, one) returns first
+      and plan(written, opening, unit, other) returns second {
+    first.is_same_piece(second)
+  }
+
+  piece.unit_changes_only_the_cut(written, one, other)
+  if written.shape is :scroll(pattern)
+      and fit_height(written, pattern, opening, unit) returns coil
+      and fit_length(written, coil, opening, unit) returns fitted {
+    piece.unit_changes_only_the_cut(Piece { ..written, shape: :scroll(fitted) }, one, other)
+  }
+}
+
 // Enlarges or shrinks the spirals to fill the opening's height, if it has one. An S's height
 // depends on its straight, so each radius is tried with its own.
 fn fit_height(written: Piece, pattern: Scroll, opening: Opening, unit: Unit) -> Scroll {

@@ -91,6 +91,21 @@ pub fn Piece.plan(self, unit: Unit) -> Plan {
   }
 }
 
+// Whether two plans are for the very same finished piece.
+pub spec fn Plan.is_same_piece(self, other: Plan) -> Bool {
+  @shape == other.shape
+    and @forging == other.forging
+    and @finished == other.finished
+    and @overall == other.overall
+}
+
+pub proof fn unit_changes_only_the_cut(piece: Piece, one: Unit, other: Unit) {
+  claim not (piece.plan(one) fails and piece.plan(other) succeeds)
+  claim if piece.plan(one) returns first and piece.plan(other) returns second {
+    first.is_same_piece(second)
+  }
+}
+
 // Returns the size that this piece's bar and tapers would have as a scroll, even one that couldn't
 // be made because it collides, is shorter than its tapers, or has a spiral with equal radii.
 pub fn Piece.size_as(self, coil: Scroll) -> Extent {
