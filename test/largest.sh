@@ -14,6 +14,10 @@ END
 "$PROGRAM" coil.job > out
 grep -qxF 'Square 0.0999 mm: 1,000,000 blanks, 754620000000 mm total' out
 
+# That's 950,702.3 32nds of an inch.
+"$PROGRAM" --show in coil.job > out
+grep -qxF 'Square 0.0999 mm: 1,000,000 blanks, 29709468750 in total' out
+
 echo 'bar flat 20x6' > long.job
 for number in $(seq 2000); do
   printf 'c-scroll %s\n spiral log from 8 to 40 turns 1.5\n straight 110\n taper 70 to 20x1\n' "$number"
