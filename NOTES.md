@@ -64,6 +64,7 @@
   half a mark shows as 0.
 - A bar's name, mistakes, refusals and the marks that a scroll is fitted to stay in the job's unit.
 - `--show` takes just `in` or `mm`. Anything else is a mistake, which is reported before the job is read.
+  If the option is given twice, only the last one counts.
 - Lengths are read to the nearest nanometre, and other numbers to the nearest millionth.
 - To keep the arithmetic exact and memory bounded, a length or a piece's untapered part is at most a
   kilometre, a spiral has at most 1,000 turns, a count is at most 1,000,000, and waste at most 100%.

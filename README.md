@@ -175,7 +175,8 @@ test that thinning an end never lengthens the blank, and one that they don't cra
 
 Only tested: that the other radii keep their proportions and nothing else changes, that a scroll is
 refused only when it should be, and that the printed notes read back as the fitted shape. A slow model
-fits generated scrolls of up to 2 turns in both units, and pastes their notes back into the job.
+fits generated scrolls of up to 2 turns in both units, shows them in both, and pastes their notes back
+into the job.
 
 **Working out the blank.** Proved, given the length that was measured for the untapered part:
 - The blank holds all of the piece's metal and its waste allowance. A blank one rounding step and
@@ -185,16 +186,19 @@ fits generated scrolls of up to 2 turns in both units, and pastes their notes ba
   each end holds that end's taper, to the nanometre.
 
 **Printing the list.** Proved:
+- The unit that's shown never changes whether a piece can be made, or its shape, metal, finished
+  length or overall size. The blank is rounded up to that unit's step, so all of the above holds for it.
 - If any piece is refused, nothing goes to standard output. Otherwise a list is made.
 - Each piece has one row, in the one table for its bar, with its own count and name.
 - The number in `Cut` is exactly the length of that piece's blank, and `Finished` is within 0.05 mm
   or 1/64 in of its measured length. Each taper has a note, made from its own end's stock.
 - A scroll's last note is made from its own overall size.
 - A table's totals are the sums of its rows, and together they cover the whole job.
-- When a job is run and the exit code is 0, what was printed is the list for the text that was read.
+- When a job is run and the exit code is 0, what was printed is the list for the text that was read,
+  in the unit that `--show` names, or else the job's own.
 
 Only tested: that all of those rows and tables reach the printed text, lining up the columns, and the
-wording of a bar's name, a note and a reason. Whole lists for generated jobs of collars are compared
-with ones worked out by formula.
+wording of a bar's name, a note and a reason, including the units and rounding of their numbers. Whole
+lists for generated jobs of collars are compared with ones worked out by formula, shown in each unit.
 
 Apart from working out the blank, the proofs are about runs that finish. They don't rule out a crash.
