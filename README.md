@@ -137,6 +137,9 @@ An opening is seldom a whole number of the other unit's marks, so `overall` can 
 
 ## What's proved, and what's tested
 
+The proofs below are about one step at a time. That each step is handed the right piece, opening and
+unit is only tested. Apart from working out the blank, the proofs don't rule out a crash.
+
 **Reading the job.** Proved:
 - Each piece is in the job once. It has its own count, and its own bar, neutral axis and waste, or
   else the last ones above it, read in the job's unit. An indented line goes to the piece above it.
@@ -144,26 +147,27 @@ An opening is seldom a whole number of the other unit's marks, so `overall` can 
 - A length that's accepted is within half a nanometre of the number that you wrote.
 
 Only tested: splitting the file into lines and words, what the words of a line mean, a piece's name,
-shape and tapers, and reporting mistakes. Every kind of line is tried on every kind of piece, to see
-that it's used or refused, and so are generated runs of settings between pieces.
+shape and tapers, that it's fitted only where it has a `fit` line, and that good jobs are accepted and
+mistakes reported. Every kind of line is tried on every kind of piece, to see that it's used or
+refused. So are generated runs of settings between pieces.
 
 **Measuring a piece.** Proved:
-- It's measured with its own shape, thickness, neutral axis and tapers, and the result is rounded up.
-- A taper is refused if it's no longer than the distance that the axis moves across the bar, and no
-  other is called too short.
-- A collar's shape is accepted just if its corners fit the bundle, and its gap is narrower than the
-  bundle and fits the flat of the joint's side.
-- A collar's inside face is convex and goes round at most once. On a round bundle that relies on the
-  range of an arcsine, which is checked on every call.
-- A scroll isn't planned unless the search for collisions has passed it.
+- It's measured with its own shape, thickness, neutral axis and tapers, and the result is rounded up
+  to a nanometre.
+- A taper that's too blunt (see Limits) is refused, and no other taper is called too short.
+- A collar's corners have to fit the bundle, and its gap has to be narrower than the bundle and fit the
+  flat of the joint's side. No other corner or gap is refused.
+- A collar's inside face bends only one way, and goes round at most once. On a round bundle that's
+  checked on every call.
+- A scroll gets no blank unless the search for collisions has passed it.
 
-Only tested: the measuring, the overall size and that search, which use floats, the other refusals,
-and that a bar on such a collar's face can't meet itself. Textbook formulas check some cases. A
-separate slow model checks generated single, C and S scrolls and both kinds of collar, with a taper at
-either end or both, to 0.01 mm in length and stock, and 0.05 mm in clearance and overall size. That
-includes scrolls that only just collide, and tapers that run round corners. The model goes up to about
-3.5 turns, a radius of 180 mm and a thickness of 12 mm. Larger pieces have only a few worked cases, a
-test that thinning an end never lengthens the blank, and one that they don't crash.
+Only tested: that the measured lengths and overall size are right, that the search finds every
+collision, the other refusals, and that a collar can't run into itself. Textbook formulas check some
+cases. A separate slow model checks generated single, C and S scrolls and both kinds of collar, with a
+taper at either end or both, to 0.01 mm in length and stock, and 0.05 mm in clearance and overall size.
+That includes scrolls that only just collide, and tapers that run round corners. The model goes up to
+about 3.5 turns, a radius of 180 mm and a thickness of 12 mm. Larger pieces have only a few worked
+cases, a test that thinning an end never lengthens the blank, and one that they don't crash.
 
 **Fitting a scroll.** Proved, given the sizes that were measured:
 - A fitted scroll is no longer or higher than its opening.
@@ -171,7 +175,7 @@ test that thinning an end never lengthens the blank, and one that they don't cra
 - Its fitted outer radius is a whole number of marks, and one mark more would make it too high, with
   its own fitted straight if it has one.
 - Its cut, finished length and overall size are those that the piece gets if it has the fitted shape
-  and no `fit`. A piece with no `fit` is planned as it's written.
+  and no `fit`. A piece with no opening keeps the shape that you wrote.
 
 Only tested: that the other radii keep their proportions and nothing else changes, that a scroll is
 refused only when it should be, and that the printed notes read back as the fitted shape. A slow model
@@ -181,24 +185,26 @@ into the job.
 **Working out the blank.** Proved, given the length that was measured for the untapered part:
 - The blank holds all of the piece's metal and its waste allowance. A blank one rounding step and
   five nanometres shorter wouldn't.
-- A taper counts as thinning the bar just if its tip is no thicker and the metal lengthens. It then
-  takes less stock than its finished length, and at least a third of it. The length to draw out at
-  each end holds that end's taper, to the nanometre.
+- A taper counts as thinning the bar if its tip is no thicker and the metal lengthens, and not
+  otherwise. It then takes less stock than its finished length, and at least a third of it.
+- The length to draw out at each end holds that end's taper, to the nanometre. Its note rounds that
+  to the nearest mark, which may be down.
 
 **Printing the list.** Proved:
-- The unit that's shown never changes whether a piece can be made, or its shape, metal, finished
-  length or overall size. The blank is rounded up to that unit's step, so all of the above holds for it.
+- Rounding a blank for the other unit never changes whether its piece can be made, or the piece's shape,
+  metal, finished length or overall size. All of the above holds for a blank in either unit.
 - If any piece is refused, nothing goes to standard output. Otherwise a list is made.
 - Each piece has one row, in the one table for its bar, with its own count and name.
 - The number in `Cut` is exactly the length of that piece's blank, and `Finished` is within 0.05 mm
   or 1/64 in of its measured length. Each taper has a note, made from its own end's stock.
 - A scroll's last note is made from its own overall size.
 - A table's totals are the sums of its rows, and together they cover the whole job.
-- When a job is run and the exit code is 0, what was printed is the list for the text that was read,
-  in the unit that `--show` names, or else the job's own.
+- When a job is run and the exit code is 0, what was printed is the list for the text that was read.
 
 Only tested: that all of those rows and tables reach the printed text, lining up the columns, and the
 wording of a bar's name, a note and a reason, including the units and rounding of their numbers. Whole
 lists for generated jobs of collars are compared with ones worked out by formula, shown in each unit.
 
-Apart from working out the blank, the proofs are about runs that finish. They don't rule out a crash.
+`--show` never changes a piece's shape, or whether it can be made. The proved part of that rule is the
+rounding, above. It's only tested that a scroll is still fitted in the job's own marks, and that the
+list comes out in the unit that you asked for.
