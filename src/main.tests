@@ -451,3 +451,49 @@ test "`--show` with no unit exits with 2" with scenarios {
     expect answer.exit_code == 2 and answer.stdout == "" and answer.stderr.contains("--show")
   })
 }
+
+fn expect_mistake(input: Str, message: Str) {
+  with_tool(() => {
+    expect run_command("", input: input)
+      == CommandResult { exit_code: 2, stderr: "scrollstock: {message}\n" }
+  })
+}
+
+test "a line that's left under a commented-out piece exits with 2" with scenarios {
+  input = """
+    bar flat 20x6
+    c-scroll Infill
+      spiral log from 8 to 40 turns 1.5
+      straight 110
+    # scroll Hook
+      count 6
+      spiral log from 6 to 25 turns 1
+    """
+  expect_mistake(input, "line 6: this line is under a piece that's commented out, on line 5")
+}
+
+test "other comments end nothing, and a whole piece can be commented out" with scenarios {
+  input = """
+    bar flat 20x6
+    scroll straight tail
+    # the jig is on the wall
+      spiral log from 8 to 40 turns 1.5
+    #  count 3
+      # collar it to the rail
+      straight 110
+    # scroll Hook
+    #   count 6
+      # spiral log from 6 to 25 turns 1
+    collar top bar 2
+      count 2
+      around 20x12
+    """
+  list = """
+    Flat 20 x 6 mm: 3 blanks, 494.5 mm total
+    Qty    Cut  Finished  Piece
+      1  328.5     328.4  scroll straight tail
+                            overall 152.9x74.5
+      2     83      82.8  collar top bar 2
+    """
+  expect_list(input, list)
+}
