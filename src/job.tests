@@ -111,10 +111,13 @@ const extra_lines = [
   "units in",
 ]
 
+fn Kind.shape_line(self) -> Str {
+  if self is :collar { "around 20x10" } else { "spiral log from 8 to 45 turns 1" }
+}
+
 test "one more line in a piece either changes it or is a mistake" {
   kind = each(Kind.all)
-  shape = if kind is :collar { "around 20x10" } else { "spiral log from 8 to 45 turns 1" }
-  text = "bar square 6\n{kind.word}\n  {shape}\n"
+  text = "bar square 6\n{kind.word}\n  {kind.shape_line()}\n"
   extra = each(extra_lines)
   changed = parse("{text}  {extra}\n") catch mistake {
     expect mistake.line_number == 4
@@ -246,4 +249,56 @@ test "a straight is either written or fitted" {
   both = "`fit length` works out the straight, so it can't go with `straight`"
   expect mistake_in(hook + "  fit length 300\n  straight 0") == "4: {both}"
   expect mistake_in(hook + "  straight 110\n  fit length 300") == "5: {both}"
+}
+
+// A piece, and which of its lines to comment out. `marker` is what goes before its first line.
+data Draft { kind: Kind, is_named: Bool, marker: Marker?, lines: [DraftLine; 3] }
+data DraftLine { above: Aside?, is_kept: Bool }
+type Drafts = List<Draft> where 1 <= it.size <= 4
+
+table Marker | text: Str {
+  spaced     | "# "
+  tight      | "#"
+  doubled    | "## "
+  twice      | "# # "
+  tabbed     | "#\t "
+}
+
+// These neither start a piece nor end one.
+table Aside | text: Str {
+  blank     | ""
+  bare      | "#"
+  remark    | "# the scroll jig"
+  plural    | "# collars go on last"
+  setting   | "# waste 3"
+  indented  | "  # collar it to the rail"
+}
+
+test "a commented-out piece's lines never reach another piece" (drafts: Drafts) {
+  // `without` has blank lines in place of the pieces that are commented out.
+  var text = "bar square 6\n", without = "bar square 6\n", first_stray: Int? = none
+  for draft in drafts {
+    head = draft.kind.word + if draft.is_named { " Hook # a note\n" } else { "\n" }
+    text.add((draft.marker?.text else "") + head)
+    without.add(if draft.marker is none { head } else { "\n" })
+    for at, own in ["count 2", draft.kind.shape_line(), "taper 9 to 0"] {
+      if draft.lines[at].above is some(aside) {
+        text.add("{aside.text}\n")
+        without.add("\n")
+      }
+
+      is_kept = draft.marker is none or draft.lines[at].is_kept
+      text.add(if is_kept { "  {own}\n" } else { "#  {own}\n" })
+      without.add(if draft.marker is none { "  {own}\n" } else { "\n" })
+      if is_kept and draft.marker is not none { first_stray = first_stray else text.count("\n") }
+    }
+  }
+
+  last = "collar\n  around 20x10\n"
+  if first_stray is some(number) {
+    mistake = mistake_in(text + last)
+    expect mistake.starts_with("{number}: ") and mistake.contains("commented out")
+  } else {
+    expect parse(text + last) == parse(without + last)
+  }
 }
