@@ -21,6 +21,7 @@
    finished length and overall size.
 9. `--show` never changes a piece's shape, or whether it can be made.
 10. Without `--show`, or with the job's own unit, nothing in my list is converted or rounded anew.
+11. When I comment out a piece's first line, its other lines never change another piece.
 
 ## Other rules
 - A piece's volume is that of the straight bar before bending, whose cross sections keep their spacing
@@ -32,6 +33,8 @@
 - A mistake in the job stops it at the first one found. An unknown or repeated line is a mistake, and
   so is a setting that no piece uses, or a job with no pieces. But a setting above the first piece
   is a default, which every piece may replace with its own.
+- A piece is commented out only if the `#` is at the margin. Any `#`s and spaces may come before its
+  kind. A line that's left under it is reported before any other mistake in the job.
 - A taper is straight-sided, and keeps the bar's outline: on round bar its tip is round or oval. It
   may run on past a spiral or round a corner.
 - A piece is refused if its tapers together are longer than it is.

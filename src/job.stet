@@ -186,14 +186,30 @@ fn from_blocks(written: [Block]) -> Job {
   Job { unit, items }
 }
 
-// Leaves out blank lines and comments.
+// Leaves out blank lines and comments. A line that's left under a commented-out piece is a mistake,
+// since it would go to the piece above.
 fn read_lines(text: Str) -> List<Line> {
-  var found = List<Line>()
+  var found = List<Line>(), commented_out_at: Int? = none
   for index, written in text.trim_prefix("\u{feff}").lines() {
-    if Line.read(index + 1, written) is some(next) { found.push(next) }
+    if is_commented_out_piece(written) { commented_out_at = index + 1 }
+    next = Line.read(index + 1, written) else continue
+    if next.is_indented and commented_out_at is some(number) {
+      fail next.mistake("this line is under a piece that's commented out, on line {number}")
+    }
+
+    commented_out_at = none
+    found.push(next)
   }
 
   found
+}
+
+const comment_marks = ascii_set_where(byte => byte == '#' or byte.is_space())
+
+fn is_commented_out_piece(written: Str) -> Bool {
+  written.starts_with("#")
+    and written.trim_start_chars(comment_marks).words().first() is some(word)
+    and Kind.all.any(kind => kind.word == word)
 }
 
 fn blocks(lines: [Line]) -> List<Block> {

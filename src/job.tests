@@ -302,3 +302,8 @@ test "a commented-out piece's lines never reach another piece" (drafts: Drafts) 
     expect parse(text + last) == parse(without + last)
   }
 }
+
+test "a comment that reads like a piece ends the one that it's in, and is named in the mistake" {
+  expect mistake_in("bar square 6\ncollar\n# collar it to the rail\n\n  around 20x10")
+    == "5: this line is under a piece that's commented out, on line 3"
+}
