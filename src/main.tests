@@ -413,11 +413,33 @@ test "a fitted scroll's lines stay in the job's unit, with a comment in the othe
     Qty     Cut  Finished  Piece
       8  25-7/8   28-5/32  c-scroll Infill
                              each end: draw 1-19/32 out to 2-3/4, ending at 25/32x1/32
-                             spiral log from 10 to 49.9 turns 1.5  # from 13/32 to 1-31/32 in
-                             straight 195.9  # 7-23/32 in
+                             spiral log from 10 to 49.9 turns 1.5  # from 0.394 to 1.965 in
+                             straight 195.9  # 7.713 in
                              overall 11-13/16x3-9/16
     """
   expect_list(input, list, options: "--show in")
+}
+
+test "a comment in millimetres goes to the nearest 0.01, where 161.925 goes up" with scenarios {
+  input = """
+    units in
+    bar flat 3/4x1/4
+    scroll Crest
+      spiral log from 1/16 to 5/16 turns 1.5
+      taper 6 to 3/4x1/16
+      fit height 4-1/2
+      fit length 9
+    """
+  list = """
+    Flat 3/4 x 1/4 in: 1 blank, 433 mm total
+    Qty  Cut  Finished  Piece
+      1  433     489.9  scroll Crest
+                          first end: draw 95.3 out to 152.4, ending at 19.1x1.6
+                          spiral log from 1/2 to 2-9/16 turns 1.5  # from 12.7 to 65.09 mm
+                          straight 6-3/8  # 161.93 mm
+                          overall 228.3x114.1
+    """
+  expect_list(input, list, options: "--show mm")
 }
 
 test "mistakes and refusals stay in the job's unit" with scenarios {

@@ -24,4 +24,4 @@ test "$(grep -c 'overall 300x90$' out)" = 200
 
 "$PROGRAM" --show in long.job > out
 grep -qxF 'Flat 20 x 6 mm: 200 blanks, 5175 in total' out
-test "$(grep -c 'straight 195.9  # 7-23/32 in$' out)" = 200
+test "$(grep -c 'straight 195.9  # 7.713 in$' out)" = 200
