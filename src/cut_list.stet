@@ -228,7 +228,7 @@ fn fit_notes(item: Item, fitted: Scroll, unit: Unit, shown: Unit) -> List<Text> 
       }
 
       radii = "from {unit.show(spiral.eye)} to {unit.show(spiral.outer)}"
-      converted = "from {shown.show_rounded(spiral.eye)} to {shown.show_rounded(spiral.outer)}"
+      converted = "from {shown.show_finely(spiral.eye)} to {shown.show_finely(spiral.outer)}"
       notes.push(
         with_comment("spiral {spiral.growth.word} {radii} turns {turns}", converted, unit, shown)
       )
@@ -236,7 +236,7 @@ fn fit_notes(item: Item, fitted: Scroll, unit: Unit, shown: Unit) -> List<Text> 
   }
 
   if item.opening.length is not none {
-    converted = shown.show_rounded(fitted.straight)
+    converted = shown.show_finely(fitted.straight)
     notes.push(with_comment("straight {unit.show(fitted.straight)}", converted, unit, shown))
   }
 

@@ -80,12 +80,12 @@ fn Sample.scaled_radius(self, written: Int, radius: Int) -> Int {
   max(nearest.to_int() else panic("it's small"), 1)
 }
 
-// Writes a number of the job's marks as the nearest of the other unit's. An inch is 254 of the one
-// and 32 of the other.
+// Writes a number of the job's marks in the other unit, to the nearest 0.001 in or 0.01 mm.
 fn Sample.converted(self, marks: Int) -> Text {
-  (from, to) = if @unit is :millimetre { (254, 32) } else { (32, 254) }
-  nearest = (F64(marks * to) / F64(from)).round().to_int() else panic("it's small")
-  @shown.show(nearest * 25_400_000 / to)
+  match @unit {
+    :millimetre => "{(F64(marks * 1000) / 254.0).round() / 1000.0}"
+    :inch => "{(F64(marks * 2540) / 32.0).round() / 100.0}"
+  }
 }
 
 fn Sample.note(self, job_line: Str, converted: Str) -> Text {

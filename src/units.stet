@@ -13,11 +13,11 @@ pub type PositiveLength = Int where 1 <= it <= max_length
 pub const million = 1_000_000
 
 // Blanks are rounded up to a `cut_step`. Other measurements are shown in whole marks, which are a
-// `shown_step` apart.
+// `shown_step` apart. Where a mark is too coarse, they go to a `fine_step` of 0.01 mm or 0.001 in.
 pub table Unit | symbol: Str | size: PositiveLength | cut_step: PositiveLength
-    | shown_step: PositiveLength {
-  millimetre | "mm" | 1_000_000  | 500_000 | 100_000
-  inch       | "in" | 25_400_000 | 793_750 | 793_750
+    | shown_step: PositiveLength | fine_step: PositiveLength {
+  millimetre | "mm" | 1_000_000  | 500_000 | 100_000 | 10_000
+  inch       | "in" | 25_400_000 | 793_750 | 793_750 | 25_400
 }
 
 pub fn Unit.from_symbol(word: Str) -> Unit? {
@@ -167,6 +167,14 @@ pub fn Unit.show_given(self, length: Length, given_in: Unit) -> Text {
   }
 
   if given_in == self { @show(length) } else { @show_rounded(length) }
+}
+
+// Writes a length that a scroll is to be made to. An error in a radius adds up around each turn, so
+// the nearest mark would change the blank by several millimetres.
+pub fn Unit.show_finely(self, length: Length) -> Text {
+  claim is_close_to(result, @size, length, step: @fine_step)
+
+  @show_rounded(length)
 }
 
 // Writes a size as the first mark that's no smaller.
