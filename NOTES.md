@@ -1,11 +1,7 @@
 # Notes
 
 ## Open questions
-- **Which unit are a fitted scroll's `spiral` and `straight` notes in, with `--show`?** Both. You
-  want to read every length in your rule's unit, but rule 8 needs lines that paste into the job,
-  which is read in its own. So the line stays as it is, and a comment gives its lengths in the other
-  unit: `straight 195.9  # 7-23/32 in`. Those go to the nearest mark, as a taper's do, so a scroll
-  that's made to them, and not to the line, can be a little over its opening.
+None.
 
 ## Rules that must always hold
 1. My blank is never short: it holds all the metal of the finished piece, and my waste allowance.
@@ -65,6 +61,8 @@
   once, from the length itself, as for a job in that unit. A total adds up the cuts as shown.
 - In the other unit, a taper's length and tip go to the nearest mark, and halves go up. So a tip under
   half a mark shows as 0.
+- The comment on a fitted `spiral` or `straight` note has decimals with no trailing zeros, and never a
+  fraction.
 - A bar's name, mistakes, refusals and the marks that a scroll is fitted to stay in the job's unit.
 - `--show` takes just `in` or `mm`. Anything else is a mistake, which is reported before the job is read.
   If the option is given twice, only the last one counts.

@@ -121,10 +121,12 @@ unit, and the total adds up the cuts as shown. A taper's length and tip go to th
 
 A scroll is still fitted in the marks of the job's unit. Its `spiral` and `straight` notes stay in
 that unit too, so that you can paste them into the job, and a comment gives their lengths to the
-nearest mark on your rule:
+nearest 0.001 in or 0.01 mm, where halves go up:
 
-    spiral log from 10 to 49.9 turns 1.5  # from 13/32 to 1-31/32 in
-    straight 195.9  # 7-23/32 in
+    spiral log from 10 to 49.9 turns 1.5  # from 0.394 to 1.965 in
+    straight 195.9  # 7.713 in
+
+Rounding these to your rule's marks can change the blank by several millimetres.
 
 An opening is seldom a whole number of the other unit's marks, so `overall` can pass it: the Infill's
 300x90 shows as 11-13/16x3-9/16.

@@ -114,8 +114,7 @@ pub fn Unit.show(self, nanometres: i128) -> Text {
   whole = nanometres / @size
   rest = Int(nanometres % @size)
   prove nanometres == whole * @size + rest
-  if rest == 0 { return "{whole}" }
-  if self is :inch and rest * 64 % @size == 0 {
+  if self is :inch and rest > 0 and rest * 64 % @size == 0 {
     sixty_fourths = rest * 64 / @size
     common = sixty_fourths.gcd(64)
     fraction = "{sixty_fourths / common}/{64 / common}"
@@ -127,9 +126,21 @@ pub fn Unit.show(self, nanometres: i128) -> Text {
     return if whole == 0 { fraction } else { "{whole}-{fraction}" }
   }
 
-  // This uses the fewest decimal places that read back as the same length. Eight always do.
+  @show_decimal(nanometres)
+}
+
+// Uses the fewest decimal places that read back as the same length. Eight always do.
+fn Unit.show_decimal(self, nanometres: i128) -> Text {
+  require nanometres >= 0
+  claim if nanometres % @fine_step == 0 { is_exactly(result, @size, nanometres) }
+  claim is_close_to(result, @size, nanometres, step: 1)
+
+  whole = nanometres / @size
+  rest = Int(nanometres % @size)
+  prove nanometres == whole * @size + rest
+  if rest == 0 { return "{whole}" }
   for places in 1..=8 {
-    invariant places == 1 or (nanometres % @cut_step != 0 and nanometres % @shown_step != 0)
+    invariant places <= 3 or nanometres % @fine_step != 0
 
     power = 10.pow(places)
     digits = (rest * power + @size / 2) / @size
@@ -145,15 +156,15 @@ pub fn Unit.show(self, nanometres: i128) -> Text {
 }
 
 // Halves go up.
-pub spec fn Unit.nearest_mark(self, nanometres: Int) -> Int {
-  below = nanometres - nanometres % @shown_step
-  if 2 * (nanometres - below) < @shown_step { below } else { below + @shown_step }
+pub spec fn nearest_step(nanometres: Int, step: PositiveLength) -> Int {
+  below = nanometres - nanometres % step
+  if 2 * (nanometres - below) < step { below } else { below + step }
 }
 
 // Writes a measurement as closely as it can be marked on a bar.
 pub fn Unit.show_rounded(self, nanometres: Size) -> Text {
   claim is_close_to(result, @size, nanometres, step: @shown_step)
-  claim is_exactly(result, @size, @nearest_mark(nanometres))
+  claim is_exactly(result, @size, nearest_step(nanometres, @shown_step))
 
   @show((nanometres + @shown_step / 2) / @shown_step * @shown_step)
 }
@@ -163,7 +174,7 @@ pub fn Unit.show_given(self, length: Length, given_in: Unit) -> Text {
   claim if given_in == self {
     is_close_to(result, @size, length, step: 1)
   } else {
-    is_exactly(result, @size, @nearest_mark(length))
+    is_exactly(result, @size, nearest_step(length, @shown_step))
   }
 
   if given_in == self { @show(length) } else { @show_rounded(length) }
@@ -173,8 +184,9 @@ pub fn Unit.show_given(self, length: Length, given_in: Unit) -> Text {
 // the nearest mark would change the blank by several millimetres.
 pub fn Unit.show_finely(self, length: Length) -> Text {
   claim is_close_to(result, @size, length, step: @fine_step)
+  claim is_exactly(result, @size, nearest_step(length, @fine_step))
 
-  @show_rounded(length)
+  @show_decimal((length + @fine_step / 2) / @fine_step * @fine_step)
 }
 
 // Writes a size as the first mark that's no smaller.

@@ -63,6 +63,19 @@ test "a length that was given in the same unit isn't rounded" {
   expect Unit.inch.show_given(396_875, :inch) == "1/64"
 }
 
+test "a fine length is a decimal with no trailing zeros, and halves go up" {
+  expect Unit.inch.show_finely(12_700_000) == "0.5"
+  expect Unit.inch.show_finely(28_575_000) == "1.125"
+  expect Unit.inch.show_finely(253_990_000) == "10"
+  expect Unit.inch.show_finely(12_700) == "0.001"
+  expect Unit.inch.show_finely(12_699) == "0"
+  expect Unit.inch.show_finely(max_length) == "39370.079"
+  expect Unit.millimetre.show_finely(3_175_000) == "3.18"
+  expect Unit.millimetre.show_finely(9_525_000) == "9.53"
+  expect Unit.millimetre.show_finely(19_050_000) == "19.05"
+  expect Unit.millimetre.show_finely(1_270_000_000) == "1270"
+}
+
 test "a length reads back as it was written" (unit: Unit, length: Length) {
   expect unit.parse(unit.show(length)) == length
 }
