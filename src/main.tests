@@ -519,3 +519,14 @@ test "other comments end nothing, and a whole piece can be commented out" with s
     """
   expect_list(input, list)
 }
+
+test "a line's words at the end of a name exit with 2" with scenarios {
+  (piece, words) = each(
+    ("collar Band count 12\n  around 20x12\n", "count 12"),
+    ("scroll Hook straight 120\n  spiral log from 8 to 40 turns 1.5\n", "straight 120"),
+  )
+  expect_mistake(
+    "bar flat 20x6\n" + piece,
+    "line 2: the words `{words}` need their own line, indented under the piece",
+  )
+}
