@@ -135,6 +135,48 @@ test "each keyword that a piece takes is among those lines" {
   }
 }
 
+// The other forms of those lines, and words that only look like one.
+const other_endings = [
+  "bar square 10",
+  "bar flat 20x6",
+  "waste 5% + 3",
+  "taper none",
+  "taper 9 to 6x1",
+  "spiral archimedean from 8 to 30 turns 1-1/2",
+  "straight 0",
+  "around 9x9 corner 2",
+  "around round 9",
+  "bar 2",
+  "count",
+  "count 0",
+  "count 2 spare",
+  "neutral 2",
+  "waste bin",
+  "taper 9",
+  "spiral 2",
+  "straight tail",
+  "fit 300",
+  "around 9",
+  "gap filler",
+]
+
+test "a name is a mistake just if its ending would be accepted as a line of that piece" {
+  kind = each(Kind.all)
+  ending = each(extra_lines[..] + other_endings[..])
+  start = kind.word + each("", " Band #2", " top bar")
+  shape = "  {kind.shape_line()}\n"
+
+  // The line is tried both beside the piece's shape, and in its place.
+  alone = "bar square 6\n{start}\n  {ending}\n"
+  is_good = [alone + shape, alone].any(text => mistake_in(text) == "no mistake")
+  named = "bar square 6\n{start} {ending} # a note\n{shape}"
+  if is_good {
+    expect mistake_in(named).starts_with("2: the words `{ending}` need their own line")
+  } else {
+    expect parse(named).items[0].name == "{start} {ending}"
+  }
+}
+
 test "a setting that lost its indent is reported, even if the piece below it has its own" {
   expect mistake_in(band + "waste 10\ncollar\n  around 20x10\n  waste 1")
     == "4: no piece below uses this `waste`; indent it if it's for the one above"
