@@ -31,6 +31,8 @@ None.
   is a default, which every piece may replace with its own.
 - A piece is commented out only if the `#` is at the margin. Any `#`s and spaces may come before its
   kind. A line that's left under it is reported before any other mistake in the job.
+- Whether a name ends with a good line depends on the kind of piece, and not on its bar or its other
+  lines. So `scroll Hook taper 80 to 0` is a mistake even on flat bar, where a tip needs two sizes.
 - A taper is straight-sided, and keeps the bar's outline: on round bar its tip is round or oval. It
   may run on past a spiral or round a corner.
 - A piece is refused if its tapers together are longer than it is.

@@ -52,8 +52,11 @@ unless that's a comment too. Other comments end nothing.
 | `neutral 0.4` | Where the neutral axis is, as a share of the thickness from the inside of the bend. It's 0.5 if you leave it out. |
 | `waste 3`, `waste 5%`, `waste 5% + 3` | What to add to each blank, for the saw, scale and trimming. |
 
-A piece starts with `scroll`, `c-scroll`, `s-scroll` or `collar`, and any name. It may have its own
+A piece starts with `scroll`, `c-scroll`, `s-scroll` or `collar`, and a name if you like. It may have its own
 `bar`, `neutral` and `waste`. **Its dimensions are those of its inside face,** which lies on the jig or the bundle.
+
+A name can't end with words that would be a good line for that kind of piece. So `collar Band count 12`
+is a mistake, since `count 12` needs its own line, but `collar top bar 2` is just a name.
 
 | Line | For | Meaning |
 |-|-|-|

@@ -308,6 +308,7 @@ fn Block.item(self, kind: Kind, unit: Unit, inherited: Settings) -> Item {
     }
   }
 
+  check_name(@head, kind, unit)
   if @lines.first_where(each_line => not kind.takes(each_line.keyword)) is some(stray) {
     known = "{kind.keywords} {common_keywords}".replace(" ", ", ")
     fail stray.mistake("this {kind.word} can't have `{stray.keyword}`, only {known}")
@@ -335,6 +336,16 @@ fn Block.item(self, kind: Kind, unit: Unit, inherited: Settings) -> Item {
     opening: @opening(unit),
     written_turns: @written_turns(),
   }
+}
+
+// Fails if the name ends with a line that this kind of piece could have, since that would be lost.
+fn check_name(head: Line, kind: Kind, unit: Unit) {
+  // No line has a keyword among its values, so only the last keyword can start one.
+  start = head.values.find_last_where(word => kind.takes(word)) else return
+  ending = Line { ..head, keyword: head.values[start], values: head.values[start + 1..] }
+  ending.check_values(unit) catch _ { return }
+  words = head.values[start..].join(" ")
+  fail head.mistake("the words `{words}` need their own line, indented under the piece")
 }
 
 fn Block.shape(self, kind: Kind, unit: Unit) -> Shape {

@@ -177,6 +177,18 @@ test "a name is a mistake just if its ending would be accepted as a line of that
   }
 }
 
+test "a name's ending is judged by the kind of piece, whatever its bar and other lines are" {
+  piece = each(
+    "collar Band around 20x10",
+    "collar Band count 2\n  count 2\n  around 20x10",
+    "collar Band taper 9 to 0\n  around 20x10",
+    "collar Band count 2 gap 1\n  around 20x10",
+    "scroll Hook straight 5\n  spiral log from 8 to 45 turns 1\n  fit length 300",
+  )
+  mistake = mistake_in("bar flat 20x6\n" + piece)
+  expect mistake.starts_with("2: ") and mistake.contains("own line")
+}
+
 test "a setting that lost its indent is reported, even if the piece below it has its own" {
   expect mistake_in(band + "waste 10\ncollar\n  around 20x10\n  waste 1")
     == "4: no piece below uses this `waste`; indent it if it's for the one above"

@@ -30,6 +30,25 @@ pub fn Line.mistake(self, message: Str) -> Mistake { Mistake { line_number: @num
 
 fn Line.expected(self, forms: Str) -> Mistake { @mistake("expected {forms}") }
 
+// A taper on square bar may give its tip in either form.
+const any_square = Bar { outline: :rectangular, width: 1, thickness: 1 }
+
+// Fails unless some piece could have this line, on some bar.
+pub fn Line.check_values(self, unit: Unit) {
+  match @keyword {
+    "count" => _ = @count()
+    "bar" => _ = @bar(unit)
+    "neutral" => _ = @neutral()
+    "waste" => _ = @waste(unit)
+    "taper" => _ = @taper(unit, any_square)
+    "spiral" => _ = @spiral(unit)
+    "fit" => _ = @fit(unit)
+    "around" => _ = @bundle(unit)
+    "straight" | "gap" => _ = @only_length(unit)
+    else => fail @mistake("no piece can have `{@keyword}`")
+  }
+}
+
 pub fn Line.unit(self) -> Unit {
   if @values is [word] and Unit.from_symbol(word) is some(unit) { return unit }
   fail @expected("`units mm` or `units in`")
