@@ -530,3 +530,12 @@ test "a line's words at the end of a name exit with 2" with scenarios {
     "line 2: the words `{words}` need their own line, indented under the piece",
   )
 }
+
+test "a lone carriage return ends a line, and its comment" with scenarios {
+  list = """
+    Flat 20 x 6 mm: 4 blanks, 332 mm total
+    Qty  Cut  Finished  Piece
+      4   83      82.8  collar Band
+    """
+  expect_list("bar flat 20x6\r\ncollar Band # lower rail\r  count 4\n  around 20x12\r", list)
+}
