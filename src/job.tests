@@ -33,6 +33,49 @@ test "a file from Windows reads the same" {
   expect parse("\u{feff}" + band.replace("\n", "\r\n")) == parse(band)
 }
 
+table LineEnding | text: Str {
+  lf             | "\n"
+  cr_lf          | "\r\n"
+  cr             | "\r"
+}
+
+table Passage | lines: Str {
+  piece       | "collar Band # lower rail;  around 20x10"
+  count       | "  count 4"
+  taper       | "  taper 9 to 0 # a point"
+  setting     | "waste 3"
+  blank       | ""
+  remark      | "# a note"
+  left_out    | "# scroll Hook"
+}
+
+type Passages = List<Passage> where it.size <= 6
+type LineEndings = List<LineEnding> where it.size > 0
+
+test "a job and its mistakes are the same however its lines end" (
+  passages: Passages,
+  endings: LineEndings,
+) {
+  lines = "bar square 6;collar;  around 9x9" + passages.map(next => ";{next.lines}").join("")
+  var text = ""
+  for index, written in lines.split(';').list() {
+    ending = endings[index % endings.size]
+
+    // A blank line's LF would join the CR before it, as one line ending.
+    is_joined = written.is_empty() and ending is :lf and text.ends_with("\r")
+    text.add(written + if is_joined { "\r\n" } else { ending.text })
+  }
+
+  plain = lines.replace(";", "\n")
+  expect mistake_in(text) == mistake_in(plain)
+  if mistake_in(plain) == "no mistake" { expect parse(text) == parse(plain) }
+}
+
+test "CR LF is one line ending, and LF CR is two" {
+  (endings, number) = each(("\r\n", 2), ("\n\r", 3), ("\r\r", 3), ("\r\r\n", 3), ("\r\n\n", 3))
+  expect mistake_in("bar square 6{endings}collar") == "{number}: this collar has no `around` line"
+}
+
 fn taper_lengths(text: Str) -> (Int, Int) {
   made = parse(text).items[0].piece
   ((made.first_taper?.length else 0) / mm, (made.second_taper?.length else 0) / mm)
