@@ -18,6 +18,7 @@ None.
 9. `--show` never changes a piece's shape, or whether it can be made.
 10. Without `--show`, or with the job's own unit, nothing in my list is converted or rounded anew.
 11. When I comment out a piece's first line, its other lines never change another piece.
+12. My job means the same whether its lines end in LF, CR LF or CR.
 
 ## Other rules
 - A piece's volume is that of the straight bar before bending, whose cross sections keep their spacing

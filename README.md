@@ -40,6 +40,7 @@ can't be written.
 
 A line at the margin starts a piece, or is a setting for all the pieces below it. An indented line
 belongs to the piece above it. Numbers look like `12`, `0.75`, `3/8` or `1-1/2`, and `# ` starts a comment.
+Lines may end in LF, CR LF or CR.
 
 To leave a piece out, comment out all of its lines. A comment at the margin whose first word is a kind
 of piece, such as `# scroll Hook`, ends the piece above it, so an indented line under it is a mistake,

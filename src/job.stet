@@ -189,8 +189,9 @@ fn from_blocks(written: [Block]) -> Job {
 // Leaves out blank lines and comments. A line that's left under a commented-out piece is a mistake,
 // since it would go to the piece above.
 fn read_lines(text: Str) -> List<Line> {
+  with_line_feeds = text.trim_prefix("\u{feff}").replace("\r\n", "\n").replace("\r", "\n")
   var found = List<Line>(), commented_out_at: Int? = none
-  for index, written in text.trim_prefix("\u{feff}").lines() {
+  for index, written in with_line_feeds.lines() {
     if is_commented_out_piece(written) { commented_out_at = index + 1 }
     next = Line.read(index + 1, written) else continue
     if next.is_indented and commented_out_at is some(number) {
