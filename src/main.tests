@@ -121,7 +121,7 @@ test "the example gate has every kind of piece" with scenarios {
 table Impossible | lines: Str                                         | reason: Str {
   coils          | "scroll; spiral archimedean from 10 to 20 turns 3" | "its coils run into each other"
   straight       | "scroll; spiral log from 20 to 21 turns 0.98; straight 50" | "its coil runs into its straight"
-  ends           | "c-scroll; spiral log from 8 to 40 turns 1.5; straight 20" | "its two ends run into each other"
+  ends           | "c-scroll; spiral log from 8 to 40 turns 1.5; straight 20" | "its two ends run into each other; try a longer straight"
   closing        | "scroll; spiral log from 40 to 8 turns 1"          | "the spiral's outer radius isn't larger"
   long_taper     | "collar; around 10x10; taper 40 to 0"              | "the tapering is longer than the whole piece"
   steep_taper    | "collar; around 10x10; taper 3 to 0"               | "the taper of 3 mm to 0x0 is too short"
@@ -129,7 +129,7 @@ table Impossible | lines: Str                                         | reason: 
   open           | "collar; around round 10; gap 10"                  | "the gap is as wide as the bundle"
   endless        | "collar; around round 1000000"                     | "it's more than a kilometre long"
   too_long       | "scroll; spiral log from 8 to 40 turns 1.5; fit length 50" | "it's too long for its opening"
-  crowded        | "c-scroll; spiral log from 8 to 40 turns 1.5; fit length 50" | "its two ends run into each other; try a longer straight; but it's too long for its opening"
+  crowded        | "c-scroll; spiral log from 8 to 40 turns 1.5; fit length 50" | "its two ends run into each other; try a longer opening or smaller spirals; but it's too long for its opening"
   squat          | "s-scroll Squat; spiral log from 8 to 40 turns 1.5; fit length 150; fit height 120; bar flat 20x6" | "it's too long for its opening"
   small          | "scroll Small; spiral archimedean from 10 to 50 turns 2.5; straight 100; fit height 60; bar square 10" | "its coils run into each other"
   too_high       | "scroll; spiral log from 8 to 40 turns 1.5; fit height 6" | "it's too high for its opening"
@@ -538,4 +538,19 @@ test "a lone carriage return ends a line, and its comment" with scenarios {
       4   83      82.8  collar Band
     """
   expect_list("bar flat 20x6\r\ncollar Band # lower rail\r  count 4\n  around 20x12\r", list)
+}
+
+test "a scroll whose straight is fitted isn't told to lengthen it" with scenarios {
+  input = """
+    bar flat 20x6
+    c-scroll Tight
+      spiral log from 8 to 40 turns 1.5
+      fit length 140
+      fit height 90
+    """
+  stderr = "scrollstock: line 2: c-scroll Tight can't be made: "
+    + "its two ends run into each other; try a longer opening or smaller spirals\n"
+  with_tool(() => {
+    expect run_command("", input: input) == CommandResult { exit_code: 1, stderr }
+  })
 }
