@@ -149,6 +149,7 @@ fn compare(sample: Sample) -> Refusal? {
   item = sample.fitted_job().items[0]
   plan = item.plan(sample.unit, sample.shown) catch refused {
     expect is_explained(sample, refused)
+    check_advice(sample)
     return refused
   }
 
@@ -197,6 +198,20 @@ fn refusal_at(sample: Sample, radius: Int?) -> Refusal? {
   }
 
   if is_too_long { :too_long_for_opening(none) } else { none }
+}
+
+// Ends that meet get advice that the smith can follow, so only a written straight is to be longer.
+fn check_advice(sample: Sample) {
+  _ = cut_list.write(sample.fitted_job(), sample.shown) catch cut_list.Refused { messages } {
+    message = messages[0]
+    ends_meet = message.contains("its two ends run into each other")
+    is_written = sample.sides is :height(_)
+    expect message.contains("longer straight") == (ends_meet and is_written)
+    expect message.contains("longer opening or smaller spirals") == (ends_meet and not is_written)
+    return
+  }
+
+  panic("the scroll is refused")
 }
 
 // The notes come just before the size. With them in place of `fit`, the list only loses those
@@ -263,6 +278,8 @@ test "each kind of scroll is fitted to each kind of opening, and shown, in each 
 test "each outcome of fitting is reached" {
   set_time_limit(120s)
   expect compare(Sample { ..infill, spare: 700 }) == :spirals_meet
+  expect compare(Sample { ..infill, sides: :length, spare: 600 }) == :spirals_meet
+  expect compare(Sample { ..infill, sides: :height(200) }) == :spirals_meet
   expect compare(Sample { ..infill, spare: 0 }) == :too_long_for_opening(:spirals_meet)
   expect compare(Sample { ..infill, kind: :s(none), spare: 0 }) == :too_long_for_opening(none)
   expect compare(Sample { ..infill, height: 300, tapers: [none, none] }) == :coils_meet
