@@ -51,6 +51,8 @@ None.
 - An opening is compared with the scroll's own size, and not with its `overall` note.
 - A fitted scroll that can't be made and is too long as well gets both reasons, the usual one first.
   But if no radius is low enough, it's only called too high.
+- If a scroll's two ends meet, the advice is "try a longer straight", or with `fit length`, "try a longer
+  opening or smaller spirals".
 - If several radii meet the rule for `fit height`, any one of them may be fitted.
 - `fit` on a collar or at the margin is a mistake, and so are a size of 0, the same `fit` twice, and
   `fit length` with `straight`.

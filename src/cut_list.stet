@@ -54,7 +54,7 @@ fn plan_all(work: Job, shown: Unit) -> List<Row> {
     invariant messages.size == count_refused(work.items[..index], work.unit, shown)
 
     plan = item.plan(work.unit, shown) catch refusal {
-      reason = refusal.reason(work.unit)
+      reason = refusal.reason(work.unit, is_straight_fitted: item.opening.length is not none)
       messages.push("line {item.line_number}: {item.name} can't be made: {reason}")
       continue
     }

@@ -18,7 +18,7 @@ pub type Refusal =
   | too_high_for_opening
   | opening_too_large
 
-pub fn Refusal.reason(self, unit: Unit) -> Text {
+pub fn Refusal.reason(self, unit: Unit, is_straight_fitted: Bool) -> Text {
   match self {
     :taper_does_not_thin(taper) => {
       "{describe(taper, unit)} doesn't thin the bar, so it can't be drawn out from it"
@@ -29,6 +29,8 @@ pub fn Refusal.reason(self, unit: Unit) -> Text {
     :coils_meet =>
       "its coils run into each other; try fewer turns, a larger scroll or a thinner end"
     :coil_meets_straight => "its coil runs into its straight; try a larger scroll or a thinner end"
+    :spirals_meet if is_straight_fitted =>
+      "its two ends run into each other; try a longer opening or smaller spirals"
     :spirals_meet => "its two ends run into each other; try a longer straight"
     :corner_too_large => "the corner's radius is more than half of the bundle's shorter side"
     :gap_past_corners(flat) => {
@@ -38,7 +40,8 @@ pub fn Refusal.reason(self, unit: Unit) -> Text {
     :too_long_to_measure => "it's more than a kilometre long"
     :too_long_for_opening(none) => "it's too long for its opening, even with no straight"
     :too_long_for_opening(some(other)) => {
-      "{other.reason(unit)}; but it's too long for its opening, even with no straight"
+      usual = other.reason(unit, is_straight_fitted)
+      "{usual}; but it's too long for its opening, even with no straight"
     }
     :too_high_for_opening => "it's too high for its opening, however small its spirals are"
     :opening_too_large => "it would need a radius or a straight of a kilometre to fill its opening"
