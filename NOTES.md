@@ -34,8 +34,7 @@ None.
   kind. A line that's left under it is reported before any other mistake in the job.
 - Whether a name ends with a good line depends on the kind of piece, and not on its bar or its other
   lines. So `scroll Hook taper 80 to 0` is a mistake even on flat bar, where a tip needs two sizes.
-- A taper is straight-sided, and keeps the bar's outline: on round bar its tip is round or oval. It
-  may run on past a spiral or round a corner.
+- A taper is straight-sided, and keeps the bar's outline. It may run on past a spiral or round a corner.
 - A piece is refused if its tapers together are longer than it is.
 - A taper that runs on into a scroll's straight leaves its own end's inside face flat, even on an S.
 - Any overlap is a collision, down to about 1/100,000 of the scroll's radius. So Archimedean coils need
@@ -58,8 +57,8 @@ None.
   `fit length` with `straight`.
 - A gap that's as wide as its bundle is refused.
 - No bend is too tight, since the bar is hot. A collar's corners are sharp inside unless it says otherwise.
-- A percentage of waste is of the finished piece's metal, and not of the fixed allowance. A piece's own
-  `waste` replaces the job's. The length to draw out for a taper includes no waste.
+- A percentage of waste is of the finished piece's metal, and not of the fixed allowance. The length to
+  draw out for a taper includes no waste.
 - A flat bar is listed as the same stock whether it's bent on the flat or on edge.
 - Finished lengths and lengths to draw out are shown to the nearest 0.1 mm or 1/32 in.
 - With `--show`, a cut, a finished length, a length to draw out and an overall size are each rounded

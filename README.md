@@ -144,6 +144,10 @@ An opening is seldom a whole number of the other unit's marks, so `overall` can 
   distance that the neutral axis moves across the bar in it, so the limit moves with `neutral`.
 - A collar's gap can't reach into its bundle's rounded corners. So `around 20x20 corner 10` can have
   no gap, though `around round 20` can.
+- A tip on round bar is round or oval, so a flat-faced chisel end takes more bar than is listed.
+- A piece's own `waste` replaces all of the job's.
+- Moving the neutral axis inward assumes that the bar thins in the bend.
+- Rarely, an S is called too long though a slightly lower `fit height` fits.
 
 ## What's proved, and what's tested
 
