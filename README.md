@@ -163,7 +163,8 @@ unit is only tested. Apart from working out the blank, the proofs don't rule out
 Only tested: splitting the file into lines and words, what the words of a line mean, a piece's name,
 shape and tapers, that it's fitted only where it has a `fit` line, and that good jobs are accepted and
 mistakes reported. Every kind of line is tried on every kind of piece, to see that it's used or
-refused. So are generated runs of settings between pieces.
+refused, both by itself and at the end of a name. Generated jobs try runs of settings between pieces,
+that a commented-out piece's lines reach no other piece, and that line endings make no difference.
 
 **Measuring a piece.** Proved:
 - It's measured with its own shape, thickness, neutral axis and tapers, and the result is rounded up
@@ -222,3 +223,6 @@ lists for generated jobs of collars are compared with ones worked out by formula
 `--show` never changes a piece's shape, or whether it can be made. The proved part of that rule is the
 rounding, above. It's only tested that a scroll is still fitted in the job's own marks, and that the
 list comes out in the unit that you asked for.
+
+The rounding for a `--show` comment is proved to give the nearest 0.001 in or 0.01 mm, where halves go
+up. It's only tested that each comment has its own line's lengths, as decimals with no trailing zeros.
