@@ -1,11 +1,7 @@
+import ./helpers { job_lines, mm }
 import ./job
 
-const mm = 1_000_000
-
-// The lines of the piece are parted by semicolons.
-fn item_of(lines: Str) -> job.Item {
-  job.parse("bar flat 20x6\n" + lines.replace(";", "\n")).items[0]
-}
+fn item_of(lines: Str) -> job.Item { job.parse(job_lines("bar flat 20x6;{lines}")).items[0] }
 
 fn fitted(lines: Str) -> Scroll {
   :scroll(coil) = item_of(lines).plan(:millimetre, :millimetre).shape else panic("it's a scroll")

@@ -1,6 +1,6 @@
+import ./helpers { job_lines, mm }
 import ./scroll
 
-const mm = 1_000_000
 const band = "bar square 6\ncollar\n  around 20x10\n"
 
 test "settings reach the pieces below them, and a piece's own stay with it" {
@@ -56,9 +56,10 @@ test "a job and its mistakes are the same however its lines end" (
   passages: Passages,
   endings: LineEndings,
 ) {
-  lines = "bar square 6;collar;  around 9x9" + passages.map(next => ";{next.lines}").join("")
+  plain =
+    job_lines("bar square 6;collar;  around 9x9" + passages.map(next => ";{next.lines}").join(""))
   var text = ""
-  for index, written in lines.split(';').list() {
+  for index, written in plain.split('\n').list() {
     ending = endings[index % endings.size]
 
     // A blank line's LF would join the CR before it, as one line ending.
@@ -66,7 +67,6 @@ test "a job and its mistakes are the same however its lines end" (
     text.add(written + if is_joined { "\r\n" } else { ending.text })
   }
 
-  plain = lines.replace(";", "\n")
   expect mistake_in(text) == mistake_in(plain)
   if mistake_in(plain) == "no mistake" { expect parse(text) == parse(plain) }
 }

@@ -1,4 +1,5 @@
-const mm = 1_000_000
+import ./helpers { mm }
+
 const square = Bar { outline: :rectangular, width: 10 * mm, thickness: 10 * mm }
 const flat = Bar { outline: :rectangular, width: 20 * mm, thickness: 6 * mm }
 

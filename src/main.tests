@@ -1,5 +1,6 @@
 // These tests run the real main on a simulated machine.
 import server/scenarios { CommandResult, run_command, start_command }
+import ./helpers { job_lines }
 
 const collars = """
   bar flat 12x4
@@ -140,7 +141,7 @@ test "each refusal gives its own reason, whichever unit is shown" with scenarios
   piece = each(Impossible.all)
   options = each("", "--show in")
   with_tool(() => {
-    answer = run_command(options, input: "bar square 6\n" + piece.lines.replace(";", "\n"))
+    answer = run_command(options, input: job_lines("bar square 6;{piece.lines}"))
     expect answer.exit_code == 1 and answer.stdout == ""
     expect answer.stderr.contains("can't be made: {piece.reason}")
   })

@@ -1,7 +1,7 @@
 import math { pi }
 import ./fit
+import ./helpers { mm }
 
-const mm = 1_000_000
 const strap = Bar { outline: :rectangular, width: 12 * mm, thickness: 4 * mm }
 
 fn collar_around(bundle: collar.Bundle, gap: Length = 0) -> Piece {

@@ -1,7 +1,7 @@
 import ./bar { Bar, Taper }
+import ./helpers { mm }
 import ./piece { Piece }
 
-const mm = 1_000_000
 const flat = Bar { outline: :rectangular, width: 20 * mm, thickness: 6 * mm }
 
 fn spiral_mm(growth: Growth, eye: F64, outer: F64, turns: F64) -> Spiral {
