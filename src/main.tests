@@ -2,6 +2,36 @@
 import server/scenarios { CommandResult, run_command, start_command }
 import ./helpers { job_lines }
 
+fn with_tool(scene: fn()) {
+  scenarios.run(main, autostart: false, files: [("collars.job", collars)], scene)
+}
+
+fn listed(list: Str) -> CommandResult { CommandResult { stdout: list + "\n" } }
+
+// `messages` has a line for each message.
+fn stopped(exit_code: Int, messages: Str) -> CommandResult {
+  stderr = messages.lines().map(message => "scrollstock: {message}\n").join("")
+  CommandResult { exit_code, stderr }
+}
+
+fn expect_answer(input: Str, options: Str, answer: CommandResult) {
+  with_tool(() => { expect run_command(options, input: input) == answer })
+}
+
+fn expect_list(input: Str, list: Str, options: Str = "") {
+  expect_answer(input, options, listed(list))
+}
+
+fn expect_refusal(input: Str, messages: Str, options: Str = "") {
+  expect_answer(input, options, stopped(1, messages))
+}
+
+fn expect_mistake(input: Str, message: Str, options: Str = "") {
+  expect_answer(input, options, stopped(2, message))
+}
+
+// ---- Input and output ----
+
 const collars = """
   bar flat 12x4
   collar Band
@@ -34,69 +64,24 @@ const collars_list = """
   Round 6 mm: 1 blank, 87 mm total
   Qty  Cut  Finished  Piece
     1   87      81.7  collar Ring
-
   """
-
-fn with_tool(scene: fn()) {
-  scenarios.run(main, autostart: false, files: [("collars.job", collars)], scene)
-}
 
 test "the cut list is grouped by bar, from a file or standard input" with scenarios {
   with_tool(() => {
-    expect run_command("collars.job") == CommandResult { stdout: collars_list }
-    expect run_command("", input: collars) == CommandResult { stdout: collars_list }
-    expect run_command("-", input: collars) == CommandResult { stdout: collars_list }
+    expect run_command("collars.job") == listed(collars_list)
+    expect run_command("", input: collars) == listed(collars_list)
+    expect run_command("-", input: collars) == listed(collars_list)
   })
 }
 
-test "a job in inches is cut to the next 32nd" with scenarios {
-  // 3-1/2 + pi/4 is 4.2854, between 4-9/32 and 4-5/16.
-  input = "units in\nbar square 1/4\ncollar\n count 3\n around 1-1/4x1/2"
-  stdout = """
-    Square 1/4 in: 3 blanks, 12-15/16 in total
-    Qty     Cut  Finished  Piece
-      3  4-5/16    4-9/32  collar
-
-    """
-  with_tool(() => {
-    expect run_command("", input: input) == CommandResult { stdout }
-  })
+test "a missing file exits with 2" with scenarios {
+  expect_mistake("", "\"x\": no such file or folder", options: "x")
 }
 
-test "every piece that can't be made gets a reason, and there's no cut list" with scenarios {
-  input = """
-    bar square 6
-    collar Fine
-      around 20x10
-    collar Open
-      around 20x10 corner 5
-      gap 11
-    collar Thick
-      around 20x10
-      taper 10 to 7
-    """
-  stderr = """
-    scrollstock: line 4: collar Open can't be made: the gap is wider than the 10 mm of flat side that it's in
-    scrollstock: line 7: collar Thick can't be made: the taper of 10 mm to 7x7 doesn't thin the bar, so it can't be drawn out from it
-
-    """
+test "a file that isn't text exits with 2" with scenarios {
   with_tool(() => {
-    expect run_command("", input: input) == CommandResult { exit_code: 1, stderr }
-  })
-}
-
-test "a job that can't be read exits with 2" with scenarios {
-  with_tool(() => {
-    expect run_command("x")
-      == CommandResult { exit_code: 2, stderr: "scrollstock: \"x\": no such file or folder\n" }
-    expect run_command("", input: "bar round 0") == CommandResult {
-      exit_code: 2,
-      stderr: "scrollstock: line 1: expected a length above zero, not `0`\n",
-    }
-
     scenarios.write_file("binary", [u8(0xff)])
-    expect run_command("binary")
-      == CommandResult { exit_code: 2, stderr: "scrollstock: the job isn't UTF-8 text\n" }
+    expect run_command("binary") == stopped(2, "the job isn't UTF-8 text")
   })
 }
 
@@ -108,6 +93,8 @@ test "a reader that goes away ends the tool with 141" with scenarios {
   })
 }
 
+// ---- The cut list ----
+
 const gate_job: [u8] = embed "../examples/gate.job"
 const gate_list: [u8] = embed "../examples/gate.txt"
 
@@ -118,39 +105,15 @@ test "the example gate has every kind of piece" with scenarios {
   })
 }
 
-// The lines of each piece are parted by semicolons.
-table Impossible | lines: Str                                         | reason: Str {
-  coils          | "scroll; spiral archimedean from 10 to 20 turns 3" | "its coils run into each other"
-  straight       | "scroll; spiral log from 20 to 21 turns 0.98; straight 50" | "its coil runs into its straight"
-  ends           | "c-scroll; spiral log from 8 to 40 turns 1.5; straight 20" | "its two ends run into each other; try a longer straight"
-  closing        | "scroll; spiral log from 40 to 8 turns 1"          | "the spiral's outer radius isn't larger"
-  long_taper     | "collar; around 10x10; taper 40 to 0"              | "the tapering is longer than the whole piece"
-  steep_taper    | "collar; around 10x10; taper 3 to 0"               | "the taper of 3 mm to 0x0 is too short"
-  corner         | "collar; around 10x10 corner 6"                    | "the corner's radius is more than half"
-  open           | "collar; around round 10; gap 10"                  | "the gap is as wide as the bundle"
-  endless        | "collar; around round 1000000"                     | "it's more than a kilometre long"
-  too_long       | "scroll; spiral log from 8 to 40 turns 1.5; fit length 50" | "it's too long for its opening"
-  crowded        | "c-scroll; spiral log from 8 to 40 turns 1.5; fit length 50" | "its two ends run into each other; try a longer opening or smaller spirals; but it's too long for its opening"
-  squat          | "s-scroll Squat; spiral log from 8 to 40 turns 1.5; fit length 150; fit height 120; bar flat 20x6" | "it's too long for its opening"
-  small          | "scroll Small; spiral archimedean from 10 to 50 turns 2.5; straight 100; fit height 60; bar square 10" | "its coils run into each other"
-  too_high       | "scroll; spiral log from 8 to 40 turns 1.5; fit height 6" | "it's too high for its opening"
-  vast           | "s-scroll; spiral log from 90000 to 90001 turns 0.01; fit length 1000000" | "it would need a radius or a straight of a kilometre"
-}
-
-test "each refusal gives its own reason, whichever unit is shown" with scenarios {
-  piece = each(Impossible.all)
-  options = each("", "--show in")
-  with_tool(() => {
-    answer = run_command(options, input: job_lines("bar square 6;{piece.lines}"))
-    expect answer.exit_code == 1 and answer.stdout == ""
-    expect answer.stderr.contains("can't be made: {piece.reason}")
-  })
-}
-
-fn expect_list(input: Str, stdout: Str, options: Str = "") {
-  with_tool(() => {
-    expect run_command(options, input: input) == CommandResult { stdout: stdout + "\n" }
-  })
+test "a job in inches is cut to the next 32nd" with scenarios {
+  // 3-1/2 + pi/4 is 4.2854, between 4-9/32 and 4-5/16.
+  input = "units in\nbar square 1/4\ncollar\n count 3\n around 1-1/4x1/2"
+  list = """
+    Square 1/4 in: 3 blanks, 12-15/16 in total
+    Qty     Cut  Finished  Piece
+      3  4-5/16    4-9/32  collar
+    """
+  expect_list(input, list)
 }
 
 test "each scroll's last note is its overall size, and a collar has none" with scenarios {
@@ -181,6 +144,136 @@ test "each scroll's last note is its overall size, and a collar has none" with s
   expect_list(input, list)
 }
 
+// ---- Reading a job ----
+
+test "a job that can't be read exits with 2" with scenarios {
+  expect_mistake("bar round 0", "line 1: expected a length above zero, not `0`")
+}
+
+test "a lone carriage return ends a line, and its comment" with scenarios {
+  list = """
+    Flat 20 x 6 mm: 4 blanks, 332 mm total
+    Qty  Cut  Finished  Piece
+      4   83      82.8  collar Band
+    """
+  expect_list("bar flat 20x6\r\ncollar Band # lower rail\r  count 4\n  around 20x12\r", list)
+}
+
+test "other comments end nothing, and a whole piece can be commented out" with scenarios {
+  input = """
+    bar flat 20x6
+    scroll straight tail
+    # the jig is on the wall
+      spiral log from 8 to 40 turns 1.5
+    #  count 3
+      # collar it to the rail
+      straight 110
+    # scroll Hook
+    #   count 6
+      # spiral log from 6 to 25 turns 1
+    collar top bar 2
+      count 2
+      around 20x12
+    """
+  list = """
+    Flat 20 x 6 mm: 3 blanks, 494.5 mm total
+    Qty    Cut  Finished  Piece
+      1  328.5     328.4  scroll straight tail
+                            overall 152.9x74.5
+      2     83      82.8  collar top bar 2
+    """
+  expect_list(input, list)
+}
+
+test "a line that's left under a commented-out piece exits with 2" with scenarios {
+  input = """
+    bar flat 20x6
+    c-scroll Infill
+      spiral log from 8 to 40 turns 1.5
+      straight 110
+    # scroll Hook
+      count 6
+      spiral log from 6 to 25 turns 1
+    """
+  expect_mistake(input, "line 6: this line is under a piece that's commented out, on line 5")
+}
+
+test "a line's words at the end of a name exit with 2" with scenarios {
+  (piece, words) = each(
+    ("collar Band count 12\n  around 20x12\n", "count 12"),
+    ("scroll Hook straight 120\n  spiral log from 8 to 40 turns 1.5\n", "straight 120"),
+  )
+  expect_mistake(
+    "bar flat 20x6\n" + piece,
+    "line 2: the words `{words}` need their own line, indented under the piece",
+  )
+}
+
+// ---- Refusals ----
+
+test "every piece that can't be made gets a reason, and there's no cut list" with scenarios {
+  input = """
+    bar square 6
+    collar Fine
+      around 20x10
+    collar Open
+      around 20x10 corner 5
+      gap 11
+    collar Thick
+      around 20x10
+      taper 10 to 7
+    """
+  messages = """
+    line 4: collar Open can't be made: the gap is wider than the 10 mm of flat side that it's in
+    line 7: collar Thick can't be made: the taper of 10 mm to 7x7 doesn't thin the bar, so it can't be drawn out from it
+    """
+  expect_refusal(input, messages)
+}
+
+// The lines of each piece are parted by semicolons.
+table Impossible | lines: Str                                         | reason: Str {
+  coils          | "scroll; spiral archimedean from 10 to 20 turns 3" | "its coils run into each other; try fewer turns, a larger scroll or a thinner end"
+  straight       | "scroll; spiral log from 20 to 21 turns 0.98; straight 50" | "its coil runs into its straight; try a larger scroll or a thinner end"
+  ends           | "c-scroll; spiral log from 8 to 40 turns 1.5; straight 20" | "its two ends run into each other; try a longer straight"
+  closing        | "scroll; spiral log from 40 to 8 turns 1"          | "the spiral's outer radius isn't larger than its radius at the tip"
+  long_taper     | "collar; around 10x10; taper 40 to 0"              | "the tapering is longer than the whole piece"
+  steep_taper    | "collar; around 10x10; taper 3 to 0"               | "the taper of 3 mm to 0x0 is too short to lose that much thickness"
+  corner         | "collar; around 10x10 corner 6"                    | "the corner's radius is more than half of the bundle's shorter side"
+  open           | "collar; around round 10; gap 10"                  | "the gap is as wide as the bundle, so the collar would fall off"
+  endless        | "collar; around round 1000000"                     | "it's more than a kilometre long"
+  too_long       | "scroll; spiral log from 8 to 40 turns 1.5; fit length 50" | "it's too long for its opening, even with no straight"
+  crowded        | "c-scroll; spiral log from 8 to 40 turns 1.5; fit length 50" | "its two ends run into each other; try a longer opening or smaller spirals; but it's too long for its opening, even with no straight"
+  squat          | "s-scroll Squat; spiral log from 8 to 40 turns 1.5; fit length 150; fit height 120; bar flat 20x6" | "it's too long for its opening, even with no straight"
+  small          | "scroll Small; spiral archimedean from 10 to 50 turns 2.5; straight 100; fit height 60; bar square 10" | "its coils run into each other; try fewer turns, a larger scroll or a thinner end"
+  too_high       | "scroll; spiral log from 8 to 40 turns 1.5; fit height 6" | "it's too high for its opening, however small its spirals are"
+  vast           | "s-scroll; spiral log from 90000 to 90001 turns 0.01; fit length 1000000" | "it would need a radius or a straight of a kilometre to fill its opening"
+}
+
+test "each refusal gives its own reason, whichever unit is shown" with scenarios {
+  piece = each(Impossible.all)
+  name = piece.lines.cut(';').0
+  expect_refusal(
+    job_lines("bar square 6;{piece.lines}"),
+    "line 2: {name} can't be made: {piece.reason}",
+    options: each("", "--show in"),
+  )
+}
+
+test "a scroll whose straight is fitted isn't told to lengthen it" with scenarios {
+  input = """
+    bar flat 20x6
+    c-scroll Tight
+      spiral log from 8 to 40 turns 1.5
+      fit length 140
+      fit height 90
+    """
+  message = "line 2: c-scroll Tight can't be made: "
+    + "its two ends run into each other; try a longer opening or smaller spirals"
+  expect_refusal(input, message)
+}
+
+// ---- Fitting ----
+
 test "a scroll that's fitted to a length is given its straight, and its waste as usual"
     with scenarios {
   input = """
@@ -200,21 +293,6 @@ test "a scroll that's fitted to a length is given its straight, and its waste as
                             overall 250x88.5
     """
   expect_list(input, list)
-}
-
-test "a scroll with both a straight and a fitted length exits with 2" with scenarios {
-  input = """
-    bar flat 20x6
-    c-scroll Both
-      spiral log from 8 to 40 turns 1.5
-      straight 110
-      fit length 300
-    """
-  stderr =
-    "scrollstock: line 5: `fit length` works out the straight, so it can't go with `straight`\n"
-  with_tool(() => {
-    expect run_command("", input: input) == CommandResult { exit_code: 2, stderr }
-  })
 }
 
 test "a C that's fitted to both sides has one note for its one spiral line" with scenarios {
@@ -285,6 +363,22 @@ test "a pattern that's too small for its bar and taper is enlarged, in inches" w
   expect_list(input, list)
 }
 
+test "a scroll with both a straight and a fitted length exits with 2" with scenarios {
+  input = """
+    bar flat 20x6
+    c-scroll Both
+      spiral log from 8 to 40 turns 1.5
+      straight 110
+      fit length 300
+    """
+  expect_mistake(
+    input,
+    "line 5: `fit length` works out the straight, so it can't go with `straight`",
+  )
+}
+
+// ---- Showing another unit ----
+
 test "a cut that's shown in inches is rounded up from the metal, and not from the cut in mm"
     with scenarios {
   input = """
@@ -304,6 +398,22 @@ test "a cut that's shown in inches is rounded up from the metal, and not from th
                               overall 6-19/32x3-7/32
     """
   expect_list(input, list, options: "--show in")
+}
+
+test "a cut that's shown in millimetres goes to the next half" with scenarios {
+  input = """
+    units in
+    bar flat 1/2x1/8
+    collar Band
+      count 40
+      around 1x1/2
+    """
+  list = """
+    Flat 1/2 x 1/8 in: 40 blanks, 3460 mm total
+    Qty   Cut  Finished  Piece
+     40  86.5      86.2  collar Band
+    """
+  expect_list(input, list, options: "--show mm")
 }
 
 test "a job in inches is shown in millimetres, where a tip of 3/4 goes up to 19.1" with scenarios {
@@ -361,24 +471,8 @@ test "each bar of a job file keeps its name, and its total adds up the cuts as s
     """
   with_tool(() => {
     scenarios.write_file("gate.job", input)
-    expect run_command("--show in gate.job") == CommandResult { stdout: list + "\n" }
+    expect run_command("--show in gate.job") == listed(list)
   })
-}
-
-test "a cut that's shown in millimetres goes to the next half" with scenarios {
-  input = """
-    units in
-    bar flat 1/2x1/8
-    collar Band
-      count 40
-      around 1x1/2
-    """
-  list = """
-    Flat 1/2 x 1/8 in: 40 blanks, 3460 mm total
-    Qty   Cut  Finished  Piece
-     40  86.5      86.2  collar Band
-    """
-  expect_list(input, list, options: "--show mm")
 }
 
 test "showing a job in its own unit doesn't round its tapers" with scenarios {
@@ -443,115 +537,33 @@ test "a comment in millimetres goes to the nearest 0.01, where 161.925 goes up" 
   expect_list(input, list, options: "--show mm")
 }
 
-test "mistakes and refusals stay in the job's unit" with scenarios {
+test "a refusal stays in the job's unit" with scenarios {
   stub = "bar square 10\nscroll Stub\n  spiral log from 8 to 40 turns 1.25\n  taper 5 to 0\n"
-  with_tool(() => {
-    expect run_command("--show in", input: stub) == CommandResult {
-      exit_code: 1,
-      stderr: "scrollstock: line 2: scroll Stub can't be made: "
-        + "the taper of 5 mm to 0x0 is too short to lose that much thickness\n",
-    }
+  message = "line 2: scroll Stub can't be made: "
+    + "the taper of 5 mm to 0x0 is too short to lose that much thickness"
+  expect_refusal(stub, message, options: "--show in")
+}
 
-    mistaken = "bar square 10\ncollar\n  around 20x0\n"
-    answer = run_command("--show in", input: mistaken)
-    expect answer.exit_code == 2 and answer == run_command("", input: mistaken)
-  })
+test "a mistake is the same whichever unit is shown" with scenarios {
+  input = "bar square 10\ncollar\n  around 20x0\n"
+  options = each("", "--show in")
+  expect_mistake(input, "line 3: expected a length above zero, not `0`", options)
 }
 
 const band = "bar flat 12x4\ncollar Band\n  around 20x12\n"
 
 test "any other unit is named as a mistake, and there's no cut list" with scenarios {
   word = each("cm", "inch", "millimetre", "IN", "collars.job", "")
-  stderr = "scrollstock: expected `--show mm` or `--show in`, not `{word}`\n"
-  with_tool(() => {
-    expect run_command("--show={word}", input: band) == CommandResult { exit_code: 2, stderr }
-  })
+  expect_mistake(
+    band,
+    "expected `--show mm` or `--show in`, not `{word}`",
+    options: "--show={word}",
+  )
 }
 
 test "`--show` with no unit exits with 2" with scenarios {
   with_tool(() => {
     answer = run_command(each("--show", "collars.job --show"), input: band)
     expect answer.exit_code == 2 and answer.stdout == "" and answer.stderr.contains("--show")
-  })
-}
-
-fn expect_mistake(input: Str, message: Str) {
-  with_tool(() => {
-    expect run_command("", input: input)
-      == CommandResult { exit_code: 2, stderr: "scrollstock: {message}\n" }
-  })
-}
-
-test "a line that's left under a commented-out piece exits with 2" with scenarios {
-  input = """
-    bar flat 20x6
-    c-scroll Infill
-      spiral log from 8 to 40 turns 1.5
-      straight 110
-    # scroll Hook
-      count 6
-      spiral log from 6 to 25 turns 1
-    """
-  expect_mistake(input, "line 6: this line is under a piece that's commented out, on line 5")
-}
-
-test "other comments end nothing, and a whole piece can be commented out" with scenarios {
-  input = """
-    bar flat 20x6
-    scroll straight tail
-    # the jig is on the wall
-      spiral log from 8 to 40 turns 1.5
-    #  count 3
-      # collar it to the rail
-      straight 110
-    # scroll Hook
-    #   count 6
-      # spiral log from 6 to 25 turns 1
-    collar top bar 2
-      count 2
-      around 20x12
-    """
-  list = """
-    Flat 20 x 6 mm: 3 blanks, 494.5 mm total
-    Qty    Cut  Finished  Piece
-      1  328.5     328.4  scroll straight tail
-                            overall 152.9x74.5
-      2     83      82.8  collar top bar 2
-    """
-  expect_list(input, list)
-}
-
-test "a line's words at the end of a name exit with 2" with scenarios {
-  (piece, words) = each(
-    ("collar Band count 12\n  around 20x12\n", "count 12"),
-    ("scroll Hook straight 120\n  spiral log from 8 to 40 turns 1.5\n", "straight 120"),
-  )
-  expect_mistake(
-    "bar flat 20x6\n" + piece,
-    "line 2: the words `{words}` need their own line, indented under the piece",
-  )
-}
-
-test "a lone carriage return ends a line, and its comment" with scenarios {
-  list = """
-    Flat 20 x 6 mm: 4 blanks, 332 mm total
-    Qty  Cut  Finished  Piece
-      4   83      82.8  collar Band
-    """
-  expect_list("bar flat 20x6\r\ncollar Band # lower rail\r  count 4\n  around 20x12\r", list)
-}
-
-test "a scroll whose straight is fitted isn't told to lengthen it" with scenarios {
-  input = """
-    bar flat 20x6
-    c-scroll Tight
-      spiral log from 8 to 40 turns 1.5
-      fit length 140
-      fit height 90
-    """
-  stderr = "scrollstock: line 2: c-scroll Tight can't be made: "
-    + "its two ends run into each other; try a longer opening or smaller spirals\n"
-  with_tool(() => {
-    expect run_command("", input: input) == CommandResult { exit_code: 1, stderr }
   })
 }
