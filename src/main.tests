@@ -144,6 +144,52 @@ test "each scroll's last note is its overall size, and a collar has none" with s
   expect_list(input, list)
 }
 
+test "a collar's corners, gap, waste and neutral axis all reach its cut" with scenarios {
+  input = """
+    bar flat 20x6
+    waste 3
+    collar Band #2
+      count 4
+      around 20x10 corner 5
+      gap 2
+    collar Own waste
+      around 20x12
+      waste 5%
+    neutral 0.4
+    collar On edge
+      bar flat 6x20
+      around round 40
+      gap 20
+    """
+  list = """
+    Flat 20 x 6 mm: 6 blanks, 523 mm total
+    Qty   Cut  Finished  Piece
+      4  71.5      68.3  collar Band #2
+      1    87      82.8  collar Own waste
+      1   150     146.6  collar On edge
+    """
+  expect_list(input, list)
+}
+
+test "a taper at just the second end has a note for that end" with scenarios {
+  input = """
+    bar round 12
+    scroll Spike
+      spiral archimedean from 15 to 50 turns 1-1/4
+      straight 150
+      taper none
+      taper 100 to 12x0
+    """
+  list = """
+    Round 12 mm: 1 blank, 406.5 mm total
+    Qty    Cut  Finished  Piece
+      1  406.5     456.4  scroll Spike
+                            second end: draw 50 out to 100, ending at 12x0
+                            overall 209.3x109.7
+    """
+  expect_list(input, list)
+}
+
 // ---- Reading a job ----
 
 test "a job that can't be read exits with 2" with scenarios {
@@ -198,14 +244,27 @@ test "a line that's left under a commented-out piece exits with 2" with scenario
   expect_mistake(input, "line 6: this line is under a piece that's commented out, on line 5")
 }
 
+test "a line under a commented-out piece is reported before an earlier mistake" with scenarios {
+  input = "bar flat 20x0\r\ncollar Band\r\n  around 20x12\r\n##collar Spare\r\n\r\n  count 3\r\n"
+  expect_mistake(input, "line 6: this line is under a piece that's commented out, on line 4")
+}
+
 test "a line's words at the end of a name exit with 2" with scenarios {
   (piece, words) = each(
     ("collar Band count 12\n  around 20x12\n", "count 12"),
     ("scroll Hook straight 120\n  spiral log from 8 to 40 turns 1.5\n", "straight 120"),
+    ("scroll Hook taper 80 to 0\n  spiral log from 8 to 40 turns 1.5\n", "taper 80 to 0"),
   )
   expect_mistake(
     "bar flat 20x6\n" + piece,
     "line 2: the words `{words}` need their own line, indented under the piece",
+  )
+}
+
+test "a line that a piece can't have is reported with those that it can" with scenarios {
+  expect_mistake(
+    "bar flat 20x6\ncollar Band\n  around 20x12\n  fit length 300\n",
+    "line 4: this collar can't have `fit`, only around, gap, count, bar, neutral, waste, taper",
   )
 }
 
@@ -259,6 +318,20 @@ test "each refusal gives its own reason, whichever unit is shown" with scenarios
   )
 }
 
+test "a scroll whose straight is written is told to lengthen it, even with `fit height`"
+    with scenarios {
+  input = """
+    bar flat 20x6
+    c-scroll Tight
+      spiral log from 8 to 40 turns 1.5
+      straight 10
+      fit height 90
+    """
+  message = "line 2: c-scroll Tight can't be made: "
+    + "its two ends run into each other; try a longer straight"
+  expect_refusal(input, message)
+}
+
 test "a scroll whose straight is fitted isn't told to lengthen it" with scenarios {
   input = """
     bar flat 20x6
@@ -269,6 +342,19 @@ test "a scroll whose straight is fitted isn't told to lengthen it" with scenario
     """
   message = "line 2: c-scroll Tight can't be made: "
     + "its two ends run into each other; try a longer opening or smaller spirals"
+  expect_refusal(input, message)
+}
+
+test "a scroll whose ends meet, and that's too long as well, gets both reasons" with scenarios {
+  input = """
+    bar flat 20x6
+    c-scroll Crowded
+      spiral log from 8 to 40 turns 1.5
+      fit length 50
+    """
+  message = "line 2: c-scroll Crowded can't be made: "
+    + "its two ends run into each other; try a longer opening or smaller spirals; "
+    + "but it's too long for its opening, even with no straight"
   expect_refusal(input, message)
 }
 
@@ -511,6 +597,27 @@ test "a fitted scroll's lines stay in the job's unit, with a comment in the othe
                              spiral log from 10 to 49.9 turns 1.5  # from 0.394 to 1.965 in
                              straight 195.9  # 7.713 in
                              overall 11-13/16x3-9/16
+    """
+  expect_list(input, list, options: "--show in")
+}
+
+test "each fitted spiral's note spells its turns as its own line did" with scenarios {
+  input = """
+    bar flat 20x6
+    c-scroll Uneven
+      spiral log from 8 to 40 turns 1-1/2
+      spiral archimedean from 10 to 30 turns 1.250
+      fit length 320
+      fit height 100
+    """
+  list = """
+    Flat 20 x 6 mm: 1 blank, 29-29/32 in total
+    Qty       Cut  Finished  Piece
+      1  29-29/32  29-29/32  c-scroll Uneven
+                               spiral log from 11.3 to 56.3 turns 1-1/2  # from 0.445 to 2.217 in
+                               spiral archimedean from 14.1 to 42.2 turns 1.250  # from 0.555 to 1.661 in
+                               straight 216  # 8.504 in
+                               overall 12-5/8x3-15/16
     """
   expect_list(input, list, options: "--show in")
 }
