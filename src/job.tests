@@ -3,34 +3,26 @@ import ./scroll
 
 const band = "bar square 6\ncollar\n  around 20x10\n"
 
-test "settings reach the pieces below them, and a piece's own stay with it" {
-  parsed = parse("""
-    bar square 6
-    waste 2
-    collar Own settings
-      around 20x10
-      count 4
-      bar round 8
-      waste 5%
-      neutral 0.4
-    collar
-      around 20x10
-    bar square 10
-    collar
-      around 20x10
-    """)
-  expect parsed.items.map(item => (item.line_number, item.count)) == [(3, 4), (9, 1), (12, 1)]
-  expect parsed.items[0].name == "collar Own settings"
+const hook = "bar square 6\nscroll\n  spiral log from 8 to 45 turns 1\n"
 
-  pieces = parsed.items.map(item => item.piece)
-  expect pieces.map(made => made.bar.width) == [8 * mm, 6 * mm, 10 * mm]
-  expect pieces.map(made => made.neutral) == [400_000, 500_000, 500_000]
-  expect pieces.map(made => (made.waste.share, made.waste.length))
-    == [(50_000, 0), (0, 2 * mm), (0, 2 * mm)]
+fn mistake_in(text: Str) -> Text {
+  _ = parse(text) catch mistake { return "{mistake.line_number}: {mistake.message}" }
+  "no mistake"
 }
+
+fn Kind.shape_line(self) -> Str {
+  if self is :collar { "around 20x10" } else { "spiral log from 8 to 45 turns 1" }
+}
+
+// ---- Line endings ----
 
 test "a file from Windows reads the same" {
   expect parse("\u{feff}" + band.replace("\n", "\r\n")) == parse(band)
+}
+
+test "CR LF is one line ending, and LF CR is two" {
+  (endings, number) = each(("\r\n", 2), ("\n\r", 3), ("\r\r", 3), ("\r\r\n", 3), ("\r\n\n", 3))
+  expect mistake_in("bar square 6{endings}collar") == "{number}: this collar has no `around` line"
 }
 
 table LineEnding | text: Str {
@@ -71,26 +63,193 @@ test "a job and its mistakes are the same however its lines end" (
   if mistake_in(plain) == "no mistake" { expect parse(text) == parse(plain) }
 }
 
-test "CR LF is one line ending, and LF CR is two" {
-  (endings, number) = each(("\r\n", 2), ("\n\r", 3), ("\r\r", 3), ("\r\r\n", 3), ("\r\n\n", 3))
-  expect mistake_in("bar square 6{endings}collar") == "{number}: this collar has no `around` line"
+// ---- Commented-out pieces ----
+
+test "a comment that reads like a piece ends the one that it's in, and is named in the mistake" {
+  expect mistake_in("bar square 6\ncollar\n# collar it to the rail\n\n  around 20x10")
+    == "5: this line is under a piece that's commented out, on line 3"
 }
 
-fn taper_lengths(text: Str) -> (Int, Int) {
-  made = parse(text).items[0].piece
-  ((made.first_taper?.length else 0) / mm, (made.second_taper?.length else 0) / mm)
+// A piece, and which of its lines to comment out. `prefix` is what goes before its first line.
+data Draft { kind: Kind, is_named: Bool, prefix: Prefix?, lines: [DraftLine; 3] }
+data DraftLine { above: Aside?, is_kept: Bool }
+type Drafts = List<Draft> where 1 <= it.size <= 4
+
+table Prefix | text: Str {
+  spaced     | "# "
+  tight      | "#"
+  doubled    | "## "
+  twice      | "# # "
+  tabbed     | "#\t "
 }
 
-test "a collar's lone taper is for both ends" {
-  expect taper_lengths(band) == (0, 0)
-  expect taper_lengths(band + "  taper 9 to 0") == (9, 9)
-  expect taper_lengths(band + "  taper 9 to 0\n  taper 7 to 0") == (9, 7)
-  expect taper_lengths(band + "  taper none\n  taper 7 to 0") == (0, 7)
+// These neither start a piece nor end one.
+table Aside | text: Str {
+  blank     | ""
+  bare      | "#"
+  remark    | "# the scroll jig"
+  plural    | "# collars go on last"
+  setting   | "# waste 3"
+  indented  | "  # collar it to the rail"
 }
 
-fn mistake_in(text: Str) -> Text {
-  _ = parse(text) catch mistake { return "{mistake.line_number}: {mistake.message}" }
-  "no mistake"
+test "a commented-out piece's lines never reach another piece" (drafts: Drafts) {
+  // `without` has blank lines in place of the pieces that are commented out.
+  var text = "bar square 6\n", without = "bar square 6\n", first_stray: Int? = none
+  for draft in drafts {
+    head = draft.kind.word + if draft.is_named { " Hook # a note\n" } else { "\n" }
+    text.add((draft.prefix?.text else "") + head)
+    without.add(if draft.prefix is none { head } else { "\n" })
+    for at, own in ["count 2", draft.kind.shape_line(), "taper 9 to 0"] {
+      if draft.lines[at].above is some(aside) {
+        text.add("{aside.text}\n")
+        without.add("\n")
+      }
+
+      is_kept = draft.prefix is none or draft.lines[at].is_kept
+      text.add(if is_kept { "  {own}\n" } else { "#  {own}\n" })
+      without.add(if draft.prefix is none { "  {own}\n" } else { "\n" })
+      if is_kept and draft.prefix is not none { first_stray = first_stray else text.count("\n") }
+    }
+  }
+
+  last = "collar\n  around 20x10\n"
+  if first_stray is some(number) {
+    mistake = mistake_in(text + last)
+    expect mistake.starts_with("{number}: ") and mistake.contains("commented out")
+  } else {
+    expect parse(text + last) == parse(without + last)
+  }
+}
+
+// ---- Settings ----
+
+test "settings reach the pieces below them, and a piece's own stay with it" {
+  parsed = parse("""
+    bar square 6
+    waste 2
+    collar Own settings
+      around 20x10
+      count 4
+      bar round 8
+      waste 5%
+      neutral 0.4
+    collar
+      around 20x10
+    bar square 10
+    collar
+      around 20x10
+    """)
+  expect parsed.items.map(item => (item.line_number, item.count)) == [(3, 4), (9, 1), (12, 1)]
+  expect parsed.items[0].name == "collar Own settings"
+
+  pieces = parsed.items.map(item => item.piece)
+  expect pieces.map(made => made.bar.width) == [8 * mm, 6 * mm, 10 * mm]
+  expect pieces.map(made => made.neutral) == [400_000, 500_000, 500_000]
+  expect pieces.map(made => (made.waste.share, made.waste.length))
+    == [(50_000, 0), (0, 2 * mm), (0, 2 * mm)]
+}
+
+test "a setting that lost its indent is reported, even if the piece below it has its own" {
+  expect mistake_in(band + "waste 10\ncollar\n  around 20x10\n  waste 1")
+    == "4: no piece below uses this `waste`; indent it if it's for the one above"
+}
+
+test "a setting may pass over a piece that has its own, and a default needn't be used" {
+  own = "collar\n  around 20x10\n  waste 1\n"
+  parsed = parse(band + "waste 3\n" + own + "collar\n  around 20x10")
+  expect parsed.items.map(item => item.piece.waste.length) == [0, mm, 3 * mm]
+  expect parse("bar square 6\nwaste 3\n" + own).items[0].piece.waste.length == mm
+}
+
+// A line that gives a setting, or a collar with some settings of its own.
+type Step = margin(Keyword) | collar(List<Keyword>)
+type Keyword = bar | neutral | waste
+type Steps = List<Step> where it.size <= 8
+
+// Each number gives a different value, and none gives a default.
+fn Keyword.line(self, number: Int) -> Text {
+  match self {
+    :bar => "bar round {number}\n"
+    :neutral => "neutral {number}/100\n"
+    :waste => "waste {number}\n"
+  }
+}
+
+fn Step.text(self, number: Int) -> Text {
+  match self {
+    :margin(keyword) => keyword.line(number)
+    :collar(own) => {
+      lines = Keyword.all.filter(keyword => own.has(keyword)).map(keyword => keyword.line(number))
+      (["collar\n", "around 20x10\n"] + lines).join("  ")
+    }
+  }
+}
+
+test "a job is accepted only if each setting below a piece makes a difference" (steps: Steps) {
+  parts = List.filled_by(steps.size, at => steps[at].text(at + 1))
+  parsed = parse(band + parts.join("")) catch mistake {
+    expect mistake.message.starts_with("no piece below uses this")
+    return
+  }
+
+  for at, step in steps {
+    if step is not :margin(_) { continue }
+    var changed = copy parts
+    changed[at] = step.text(40)
+    expect parse(band + changed.join("")) != parsed
+  }
+}
+
+// ---- Units ----
+
+// Each digit that follows an @ is a length in inches.
+const every_length = """
+  bar flat @2x@1
+  waste @3
+  scroll
+    spiral log from @4 to @5 turns 2
+    straight @6
+    taper @7 to @2x@1
+  c-scroll
+    bar square @2
+    waste 5% + @1
+    spiral archimedean from @3 to @8 turns 1
+    spiral log from @2 to @9 turns 1
+    straight @4
+    taper @5 to @1
+    taper @6 to @1
+  s-scroll
+    spiral log from @1 to @3 turns 1
+    fit length @9
+    fit height @5
+  collar
+    bar round @1
+    around @8x@6 corner @2
+    gap @1
+  collar
+    around round @7
+  """
+
+test "a job in inches has the same pieces as its translation into millimetres" {
+  var inches = copy every_length, millimetres = copy every_length
+  for length in 1..=9 {
+    inches = inches.replace("@{length}", "{length}")
+    millimetres = millimetres.replace("@{length}", "{254 * length}/10")
+  }
+
+  expect parse("units in\n" + inches).items == parse("units mm\n" + millimetres).items
+}
+
+// ---- Lines that are missing or out of place ----
+
+test "what's missing is named" {
+  expect mistake_in("# nothing\n") == "1: the job has no pieces"
+  expect mistake_in("collar\n  around 20x10") == "1: this collar has no `bar` line"
+  expect mistake_in("bar round 6\ncollar") == "2: this collar has no `around` line"
+  kind = each("scroll", "c-scroll", "s-scroll")
+  expect mistake_in("bar round 6\n{kind}") == "2: this {kind} has no `spiral` line"
+  expect mistake_in(band + "  gap") == "4: expected `gap LENGTH`"
 }
 
 test "no line is ignored" {
@@ -109,35 +268,6 @@ test "no line is ignored" {
   expect mistake_in("hook").starts_with("1: `hook` isn't a setting")
 }
 
-test "what's missing is named" {
-  expect mistake_in("# nothing\n") == "1: the job has no pieces"
-  expect mistake_in("collar\n  around 20x10") == "1: this collar has no `bar` line"
-  expect mistake_in("bar round 6\ncollar") == "2: this collar has no `around` line"
-  kind = each("scroll", "c-scroll", "s-scroll")
-  expect mistake_in("bar round 6\n{kind}") == "2: this {kind} has no `spiral` line"
-  expect mistake_in(band + "  gap") == "4: expected `gap LENGTH`"
-}
-
-test "a scroll's lone taper is for its tip" {
-  curl = "bar square 6\nscroll\n  spiral log from 8 to 45 turns 1\n  taper 9 to 0\n"
-  expect taper_lengths(curl) == (9, 0)
-  expect taper_lengths(curl + "  taper 7 to 0") == (9, 7)
-}
-
-test "a double scroll's lone spiral and taper are for both ends" {
-  spiral = scroll.Spiral { growth: :logarithmic, eye: 8 * mm, outer: 45 * mm, turns: 1_000_000 }
-  lines = "  bar square 6\n  spiral log from 8 to 45 turns 1\n  taper 9 to 0\n"
-  expect taper_lengths("c-scroll\n" + lines) == (9, 9)
-  expect taper_lengths("s-scroll\n" + lines) == (9, 9)
-  expect parse("c-scroll\n" + lines).items[0].piece.shape
-    == :scroll(Scroll { spiral, far_end: :c_spiral(spiral) })
-
-  two_spirals = lines + "  spiral log from 8 to 30 turns 1"
-  expect parse("s-scroll\n" + two_spirals).items[0].piece.shape
-    == :scroll(Scroll { spiral, far_end: :s_spiral(scroll.Spiral { ..spiral, outer: 30 * mm }) })
-  expect mistake_in("scroll\n" + two_spirals) == "5: this scroll has too many `spiral` lines"
-}
-
 // Lines that differ from the defaults. A piece can have each of them or be told that it can't.
 const extra_lines = [
   "count 2",
@@ -154,8 +284,11 @@ const extra_lines = [
   "units in",
 ]
 
-fn Kind.shape_line(self) -> Str {
-  if self is :collar { "around 20x10" } else { "spiral log from 8 to 45 turns 1" }
+test "each keyword that a piece takes is among those lines" {
+  kind = each(Kind.all)
+  for keyword in "{kind.keywords} {common_keywords}".words() {
+    expect extra_lines.any(extra => extra.starts_with("{keyword} "))
+  }
 }
 
 test "one more line in a piece either changes it or is a mistake" {
@@ -171,12 +304,7 @@ test "one more line in a piece either changes it or is a mistake" {
   expect parse(text + "  {extra}\n".repeat(3)) fails Mistake { .. }
 }
 
-test "each keyword that a piece takes is among those lines" {
-  kind = each(Kind.all)
-  for keyword in "{kind.keywords} {common_keywords}".words() {
-    expect extra_lines.any(extra => extra.starts_with("{keyword} "))
-  }
-}
+// ---- Names ----
 
 // The other forms of those lines, and words that only look like one.
 const other_endings = [
@@ -232,96 +360,41 @@ test "a name's ending is judged by the kind of piece, whatever its bar and other
   expect mistake.starts_with("2: ") and mistake.contains("own line")
 }
 
-test "a setting that lost its indent is reported, even if the piece below it has its own" {
-  expect mistake_in(band + "waste 10\ncollar\n  around 20x10\n  waste 1")
-    == "4: no piece below uses this `waste`; indent it if it's for the one above"
+// ---- Tapers and spirals ----
+
+fn taper_lengths(text: Str) -> (Int, Int) {
+  made = parse(text).items[0].piece
+  ((made.first_taper?.length else 0) / mm, (made.second_taper?.length else 0) / mm)
 }
 
-test "a setting may pass over a piece that has its own, and a default needn't be used" {
-  own = "collar\n  around 20x10\n  waste 1\n"
-  parsed = parse(band + "waste 3\n" + own + "collar\n  around 20x10")
-  expect parsed.items.map(item => item.piece.waste.length) == [0, mm, 3 * mm]
-  expect parse("bar square 6\nwaste 3\n" + own).items[0].piece.waste.length == mm
+test "a collar's lone taper is for both ends" {
+  expect taper_lengths(band) == (0, 0)
+  expect taper_lengths(band + "  taper 9 to 0") == (9, 9)
+  expect taper_lengths(band + "  taper 9 to 0\n  taper 7 to 0") == (9, 7)
+  expect taper_lengths(band + "  taper none\n  taper 7 to 0") == (0, 7)
 }
 
-// A line that gives a setting, or a collar with some settings of its own.
-type Step = margin(Keyword) | collar(List<Keyword>)
-type Keyword = bar | neutral | waste
-type Steps = List<Step> where it.size <= 8
-
-// Each number gives a different value, and none gives a default.
-fn Keyword.line(self, number: Int) -> Text {
-  match self {
-    :bar => "bar round {number}\n"
-    :neutral => "neutral {number}/100\n"
-    :waste => "waste {number}\n"
-  }
+test "a scroll's lone taper is for its tip" {
+  curl = "bar square 6\nscroll\n  spiral log from 8 to 45 turns 1\n  taper 9 to 0\n"
+  expect taper_lengths(curl) == (9, 0)
+  expect taper_lengths(curl + "  taper 7 to 0") == (9, 7)
 }
 
-fn Step.text(self, number: Int) -> Text {
-  match self {
-    :margin(keyword) => keyword.line(number)
-    :collar(own) => {
-      lines = Keyword.all.filter(keyword => own.has(keyword)).map(keyword => keyword.line(number))
-      (["collar\n", "around 20x10\n"] + lines).join("  ")
-    }
-  }
+test "a double scroll's lone spiral and taper are for both ends" {
+  spiral = scroll.Spiral { growth: :logarithmic, eye: 8 * mm, outer: 45 * mm, turns: 1_000_000 }
+  lines = "  bar square 6\n  spiral log from 8 to 45 turns 1\n  taper 9 to 0\n"
+  expect taper_lengths("c-scroll\n" + lines) == (9, 9)
+  expect taper_lengths("s-scroll\n" + lines) == (9, 9)
+  expect parse("c-scroll\n" + lines).items[0].piece.shape
+    == :scroll(Scroll { spiral, far_end: :c_spiral(spiral) })
+
+  two_spirals = lines + "  spiral log from 8 to 30 turns 1"
+  expect parse("s-scroll\n" + two_spirals).items[0].piece.shape
+    == :scroll(Scroll { spiral, far_end: :s_spiral(scroll.Spiral { ..spiral, outer: 30 * mm }) })
+  expect mistake_in("scroll\n" + two_spirals) == "5: this scroll has too many `spiral` lines"
 }
 
-test "a job is accepted only if each setting below a piece makes a difference" (steps: Steps) {
-  parts = List.filled_by(steps.size, at => steps[at].text(at + 1))
-  parsed = parse(band + parts.join("")) catch mistake {
-    expect mistake.message.starts_with("no piece below uses this")
-    return
-  }
-
-  for at, step in steps {
-    if step is not :margin(_) { continue }
-    var changed = copy parts
-    changed[at] = step.text(40)
-    expect parse(band + changed.join("")) != parsed
-  }
-}
-
-// Each digit that follows an @ is a length in inches.
-const every_length = """
-  bar flat @2x@1
-  waste @3
-  scroll
-    spiral log from @4 to @5 turns 2
-    straight @6
-    taper @7 to @2x@1
-  c-scroll
-    bar square @2
-    waste 5% + @1
-    spiral archimedean from @3 to @8 turns 1
-    spiral log from @2 to @9 turns 1
-    straight @4
-    taper @5 to @1
-    taper @6 to @1
-  s-scroll
-    spiral log from @1 to @3 turns 1
-    fit length @9
-    fit height @5
-  collar
-    bar round @1
-    around @8x@6 corner @2
-    gap @1
-  collar
-    around round @7
-  """
-
-test "a job in inches has the same pieces as its translation into millimetres" {
-  var inches = copy every_length, millimetres = copy every_length
-  for length in 1..=9 {
-    inches = inches.replace("@{length}", "{length}")
-    millimetres = millimetres.replace("@{length}", "{254 * length}/10")
-  }
-
-  expect parse("units in\n" + inches).items == parse("units mm\n" + millimetres).items
-}
-
-const hook = "bar square 6\nscroll\n  spiral log from 8 to 45 turns 1\n"
+// ---- Openings ----
 
 test "an opening has a length, a height or both, in either order" {
   expect parse(hook + "  fit length 300").items[0].opening == Opening { length: 300 * mm }
@@ -346,61 +419,4 @@ test "a straight is either written or fitted" {
   both = "`fit length` works out the straight, so it can't go with `straight`"
   expect mistake_in(hook + "  fit length 300\n  straight 0") == "4: {both}"
   expect mistake_in(hook + "  straight 110\n  fit length 300") == "5: {both}"
-}
-
-// A piece, and which of its lines to comment out. `marker` is what goes before its first line.
-data Draft { kind: Kind, is_named: Bool, marker: Marker?, lines: [DraftLine; 3] }
-data DraftLine { above: Aside?, is_kept: Bool }
-type Drafts = List<Draft> where 1 <= it.size <= 4
-
-table Marker | text: Str {
-  spaced     | "# "
-  tight      | "#"
-  doubled    | "## "
-  twice      | "# # "
-  tabbed     | "#\t "
-}
-
-// These neither start a piece nor end one.
-table Aside | text: Str {
-  blank     | ""
-  bare      | "#"
-  remark    | "# the scroll jig"
-  plural    | "# collars go on last"
-  setting   | "# waste 3"
-  indented  | "  # collar it to the rail"
-}
-
-test "a commented-out piece's lines never reach another piece" (drafts: Drafts) {
-  // `without` has blank lines in place of the pieces that are commented out.
-  var text = "bar square 6\n", without = "bar square 6\n", first_stray: Int? = none
-  for draft in drafts {
-    head = draft.kind.word + if draft.is_named { " Hook # a note\n" } else { "\n" }
-    text.add((draft.marker?.text else "") + head)
-    without.add(if draft.marker is none { head } else { "\n" })
-    for at, own in ["count 2", draft.kind.shape_line(), "taper 9 to 0"] {
-      if draft.lines[at].above is some(aside) {
-        text.add("{aside.text}\n")
-        without.add("\n")
-      }
-
-      is_kept = draft.marker is none or draft.lines[at].is_kept
-      text.add(if is_kept { "  {own}\n" } else { "#  {own}\n" })
-      without.add(if draft.marker is none { "  {own}\n" } else { "\n" })
-      if is_kept and draft.marker is not none { first_stray = first_stray else text.count("\n") }
-    }
-  }
-
-  last = "collar\n  around 20x10\n"
-  if first_stray is some(number) {
-    mistake = mistake_in(text + last)
-    expect mistake.starts_with("{number}: ") and mistake.contains("commented out")
-  } else {
-    expect parse(text + last) == parse(without + last)
-  }
-}
-
-test "a comment that reads like a piece ends the one that it's in, and is named in the mistake" {
-  expect mistake_in("bar square 6\ncollar\n# collar it to the rail\n\n  around 20x10")
-    == "5: this line is under a piece that's commented out, on line 3"
 }
