@@ -5,6 +5,7 @@ import ./bar { Bar, Taper }
 import ./blank { Waste }
 import ./collar { Collar }
 import ./fit { Opening }
+import ./keyword { Keyword, Kind, names_where }
 import ./line { Count, Line, Mistake }
 import ./piece { Piece, Plan, Shape }
 import ./scroll { Scroll }
@@ -24,30 +25,19 @@ pub data Item {
 
 pub fn Item.plan(self, unit: Unit, shown: Unit) -> Plan { fit.plan(@piece, @opening, unit, shown) }
 
-// `keywords` are those that this kind of piece takes, besides the ones that they all do. If its
-// ends are alike, a lone taper is for both.
-table Kind | word: Str  | keywords: Str         | has_like_ends: Bool {
-  scroll   | "scroll"   | "spiral straight fit" | false
-  c_scroll | "c-scroll" | "spiral straight fit" | true
-  s_scroll | "s-scroll" | "spiral straight fit" | true
-  collar   | "collar"   | "around gap"          | true
-}
-
-const common_keywords = "count bar neutral waste taper"
-
 data Settings { bar: Bar? = none, neutral: Neutral = axis.mid_thickness, waste: Waste = Waste {} }
 
 // A line at the margin, and the indented lines below it.
 data Block { head: Line, lines: List<Line> = [] }
 
-spec fn Block.is_piece(self) -> Bool { Kind.all.any(kind => kind.word == @head.keyword) }
+spec fn Block.is_piece(self) -> Bool { Kind.all.any(kind => kind.word == @head.word) }
 
-spec fn Block.own_line(self, keyword: Str) -> Line? {
+spec fn Block.own_line(self, keyword: Keyword) -> Line? {
   @lines.first_where(own => own.keyword == keyword)
 }
 
 // The last line at the margin that has this keyword.
-spec fn last_setting(above: [Block], keyword: Str) -> Line? {
+spec fn last_setting(above: [Block], keyword: Keyword) -> Line? {
   nearest = above.last() else return none
   if nearest.head.keyword == keyword {
     nearest.head
@@ -60,20 +50,17 @@ spec fn last_setting(above: [Block], keyword: Str) -> Line? {
 // it.
 spec fn is_as_given(item: Item, block: Block, above: [Block], unit: Unit) -> Bool {
   item.line_number == block.head.number
-    and is_bar(item.piece.bar, block.own_line("bar") else last_setting(above, "bar"), unit)
-    and is_neutral(
-      item.piece.neutral,
-      block.own_line("neutral") else last_setting(above, "neutral"),
-    )
-    and is_waste(item.piece.waste, block.own_line("waste") else last_setting(above, "waste"), unit)
-    and is_count(item.count, block.own_line("count"))
+    and is_bar(item.piece.bar, block.own_line(:bar) else last_setting(above, :bar), unit)
+    and is_neutral(item.piece.neutral, block.own_line(:neutral) else last_setting(above, :neutral))
+    and is_waste(item.piece.waste, block.own_line(:waste) else last_setting(above, :waste), unit)
+    and is_count(item.count, block.own_line(:count))
     and is_opening(item.opening, block.lines, unit)
 }
 
 // Whether the opening has the side that each `fit` line gives.
 spec fn is_opening(opening: Opening, lines: [Line], unit: Unit) -> Bool {
   every own in lines {
-    if own.keyword == "fit" {
+    if own.keyword == :fit {
       own.fit(unit) returns given
         and (given.length is none or given.length == opening.length)
         and (given.height is none or given.height == opening.height)
@@ -130,7 +117,7 @@ fn from_blocks(written: [Block]) -> Job {
     }
   }
 
-  claim if succeeds { is_unit(result.unit, last_setting(written, "units")) }
+  claim if succeeds { is_unit(result.unit, last_setting(written, :units)) }
 
   var unit = Unit.millimetre, settings = Settings {}, items = List<Item>()
 
@@ -140,10 +127,10 @@ fn from_blocks(written: [Block]) -> Job {
 
   for index, block in written {
     // The unit and the settings are always the last ones that were written.
-    invariant is_unit(unit, last_setting(written[..index], "units"))
-    invariant is_bar(settings.bar, last_setting(written[..index], "bar"), unit)
-    invariant is_neutral(settings.neutral, last_setting(written[..index], "neutral"))
-    invariant is_waste(settings.waste, last_setting(written[..index], "waste"), unit)
+    invariant is_unit(unit, last_setting(written[..index], :units))
+    invariant is_bar(settings.bar, last_setting(written[..index], :bar), unit)
+    invariant is_neutral(settings.neutral, last_setting(written[..index], :neutral))
+    invariant is_waste(settings.waste, last_setting(written[..index], :waste), unit)
     invariant items.size == count_pieces(written[..index])
 
     // Each piece so far is in its place, as it was given.
@@ -155,17 +142,18 @@ fn from_blocks(written: [Block]) -> Job {
     }
 
     head = block.head
-    if Kind.all.first_where(kind => kind.word == head.keyword) is some(kind) {
+    if Kind.from_word(head.word) is some(kind) {
       if items.is_empty() { unused.clear() }
       unused.retain(setting => block.lines.any(own => own.keyword == setting.keyword))
       items.push(block.item(kind, unit, settings))
       continue
     }
 
-    if head.keyword == "units" {
+    if head.keyword == :units {
       if index > 0 { fail head.mistake("`units` has to come first") }
       unit = head.unit()
-    } else if settings.apply(head, unit) {
+    } else if head.keyword is some(known) and known.is_setting {
+      settings.apply(head, unit)
       if unused.first_where(setting => setting.keyword == head.keyword) is some(replaced) {
         fail unused_setting(replaced)
       }
@@ -210,7 +198,7 @@ const comment_marks = ascii_set_where(byte => byte == '#' or byte.is_space())
 fn is_commented_out_piece(written: Str) -> Bool {
   written.starts_with("#")
     and written.trim_start_chars(comment_marks).words().first() is some(word)
-    and Kind.all.any(kind => kind.word == word)
+    and Kind.from_word(word) is not none
 }
 
 fn blocks(lines: [Line]) -> List<Block> {
@@ -248,45 +236,38 @@ fn outside_piece(stray: Line) -> Mistake {
 }
 
 fn unused_setting(setting: Line) -> Mistake {
-  setting.mistake(
-    "no piece below uses this `{setting.keyword}`; indent it if it's for the one above"
-  )
+  setting.mistake("no piece below uses this `{setting.word}`; indent it if it's for the one above")
 }
 
 fn misplaced(head: Line) -> Mistake {
-  if Kind.all.any(kind => kind.takes(head.keyword)) {
-    return head.mistake("`{head.keyword}` has to be indented under its piece")
+  if head.keyword is not none {
+    return head.mistake("`{head.word}` has to be indented under its piece")
   }
 
+  settings = names_where(keyword => keyword.is_setting)
   kinds = Kind.all.map(kind => kind.word).join(", ")
-  head.mistake("`{head.keyword}` isn't a setting (units, bar, neutral, waste) or a piece ({kinds})")
+  head.mistake("`{head.word}` isn't a setting ({settings}) or a piece ({kinds})")
 }
 
-fn Kind.takes(self, keyword: Str) -> Bool {
-  common_keywords.words().has(keyword) or @keywords.words().has(keyword)
-}
-
-// Returns false if the line isn't a setting.
-fn Settings.apply(edit self, setting: Line, unit: Unit) -> Bool {
+fn Settings.apply(edit self, setting: Line, unit: Unit) {
   match setting.keyword {
-    "bar" => @bar = setting.bar(unit)
-    "neutral" => @neutral = setting.neutral()
-    "waste" => @waste = setting.waste(unit)
-    else => return false
+    some(:bar) => @bar = setting.bar(unit)
+    some(:neutral) => @neutral = setting.neutral()
+    some(:waste) => @waste = setting.waste(unit)
+    some(:units | :spiral | :straight | :fit | :around | :gap | :count | :taper) | none =>
+      panic("the line is a setting that a piece may have")
   }
-
-  true
 }
 
 fn Block.item(self, kind: Kind, unit: Unit, inherited: Settings) -> Item {
   claim if succeeds {
-    result.line_number == @head.number and is_count(result.count, @own_line("count"))
+    result.line_number == @head.number and is_count(result.count, @own_line(:count))
   }
 
   claim if succeeds { is_opening(result.opening, @lines, unit) }
 
   claim if succeeds {
-    if @own_line("bar") is some(own) {
+    if @own_line(:bar) is some(own) {
       is_bar(result.piece.bar, own, unit)
     } else {
       inherited.bar == result.piece.bar
@@ -294,7 +275,7 @@ fn Block.item(self, kind: Kind, unit: Unit, inherited: Settings) -> Item {
   }
 
   claim if succeeds {
-    if @own_line("neutral") is some(own) {
+    if @own_line(:neutral) is some(own) {
       is_neutral(result.piece.neutral, own)
     } else {
       inherited.neutral == result.piece.neutral
@@ -302,7 +283,7 @@ fn Block.item(self, kind: Kind, unit: Unit, inherited: Settings) -> Item {
   }
 
   claim if succeeds {
-    if @own_line("waste") is some(own) {
+    if @own_line(:waste) is some(own) {
       is_waste(result.piece.waste, own, unit)
     } else {
       inherited.waste == result.piece.waste
@@ -311,21 +292,21 @@ fn Block.item(self, kind: Kind, unit: Unit, inherited: Settings) -> Item {
 
   check_name(@head, kind, unit)
   if @lines.first_where(each_line => not kind.takes(each_line.keyword)) is some(stray) {
-    known = "{kind.keywords} {common_keywords}".replace(" ", ", ")
-    fail stray.mistake("this {kind.word} can't have `{stray.keyword}`, only {known}")
+    known = names_where(keyword => kind.takes(keyword))
+    fail stray.mistake("this {kind.word} can't have `{stray.word}`, only {known}")
   }
 
   var settings = inherited
-  for keyword in ["bar", "neutral", "waste"] {
-    if @optional(keyword) is some(setting) { _ = settings.apply(setting, unit) }
+  for keyword in Keyword.all {
+    if keyword.is_setting and @optional(keyword) is some(setting) { settings.apply(setting, unit) }
   }
 
-  stock = settings.bar else fail @missing("bar")
+  stock = settings.bar else fail @missing(:bar)
   (first_taper, second_taper) = @tapers(kind, unit, stock)
   Item {
     line_number: @head.number,
-    name: ([@head.keyword] + @head.values).join(" "),
-    count: if @optional("count") is some(count) { count.count() } else { 1 },
+    name: ([@head.word] + @head.values).join(" "),
+    count: if @optional(:count) is some(count) { count.count() } else { 1 },
     piece: Piece {
       bar: stock,
       shape: @shape(kind, unit),
@@ -342,32 +323,34 @@ fn Block.item(self, kind: Kind, unit: Unit, inherited: Settings) -> Item {
 // Fails if the name ends with a line that this kind of piece could have, since that would be lost.
 fn check_name(head: Line, kind: Kind, unit: Unit) {
   // No line has a keyword among its values, so only the last keyword can start one.
-  start = head.values.find_last_where(word => kind.takes(word)) else return
-  ending = Line { ..head, keyword: head.values[start], values: head.values[start + 1..] }
-  ending.check_values(unit) catch _ { return }
-  words = head.values[start..].join(" ")
-  fail head.mistake("the words `{words}` need their own line, indented under the piece")
+  start = head.values.find_last_where(word => kind.takes(Keyword.from_name(word))) else return
+  ending = head.values[start..]
+  if Line.new(head.number, is_indented: true, words: ending).is_well_formed(unit) {
+    fail head.mistake(
+      "the words `{ending.join(" ")}` need their own line, indented under the piece"
+    )
+  }
 }
 
 fn Block.shape(self, kind: Kind, unit: Unit) -> Shape {
   match kind {
     :scroll => {
-      spiral = @optional("spiral") else fail @missing("spiral")
-      :scroll(Scroll { spiral: spiral.spiral(unit), straight: @length_or_zero("straight", unit) })
+      spiral = @optional(:spiral) else fail @missing(:spiral)
+      :scroll(Scroll { spiral: spiral.spiral(unit), straight: @length_or_zero(:straight, unit) })
     }
     :c_scroll | :s_scroll => {
-      spirals = @up_to(2, "spiral").map(written => written.spiral(unit))
-      spiral = spirals.first() else fail @missing("spiral")
+      spirals = @up_to(2, :spiral).map(written => written.spiral(unit))
+      spiral = spirals.first() else fail @missing(:spiral)
       far = spirals.get(1) else spiral
       :scroll(Scroll {
         spiral,
-        straight: @length_or_zero("straight", unit),
+        straight: @length_or_zero(:straight, unit),
         far_end: if kind is :c_scroll { :c_spiral(far) } else { :s_spiral(far) },
       })
     }
     :collar => {
-      around = @optional("around") else fail @missing("around")
-      :collar(Collar { bundle: around.bundle(unit), gap: @length_or_zero("gap", unit) })
+      around = @optional(:around) else fail @missing(:around)
+      :collar(Collar { bundle: around.bundle(unit), gap: @length_or_zero(:gap, unit) })
     }
   }
 }
@@ -377,14 +360,14 @@ fn Block.opening(self, unit: Unit) -> Opening {
 
   var opening = Opening {}
   for own in @lines {
-    if own.keyword != "fit" { continue }
+    if own.keyword != :fit { continue }
     given = own.fit(unit)
     if (given.length is not none and opening.length is not none)
         or (given.height is not none and opening.height is not none) {
-      fail own.mistake("this {@head.keyword} has too many `fit {own.values[0]}` lines")
+      fail own.mistake("this {@head.word} has too many `fit {own.values[0]}` lines")
     }
 
-    if given.length is not none and @optional("straight") is not none {
+    if given.length is not none and @optional(:straight) is not none {
       fail own.mistake("`fit length` works out the straight, so it can't go with `straight`")
     }
 
@@ -399,11 +382,11 @@ fn Block.opening(self, unit: Unit) -> Opening {
 
 // Returns the last word of each `spiral` line.
 fn Block.written_turns(self) -> List<Text> {
-  @up_to(2, "spiral").map(own => own.values.last() else panic("the spiral has been read"))
+  @up_to(2, :spiral).map(own => own.values.last() else panic("the spiral has been read"))
 }
 
 fn Block.tapers(self, kind: Kind, unit: Unit, stock: Bar) -> (Taper?, Taper?) {
-  match @up_to(2, "taper") {
+  match @up_to(2, :taper) {
     [first, second] => (first.taper(unit, stock), second.taper(unit, stock))
     [only] => {
       taper = only.taper(unit, stock)
@@ -413,26 +396,26 @@ fn Block.tapers(self, kind: Kind, unit: Unit, stock: Bar) -> (Taper?, Taper?) {
   }
 }
 
-fn Block.length_or_zero(self, keyword: Str, unit: Unit) -> units.Length {
+fn Block.length_or_zero(self, keyword: Keyword, unit: Unit) -> units.Length {
   if @optional(keyword) is some(found) { found.only_length(unit) } else { 0 }
 }
 
-fn Block.optional(self, keyword: Str) -> Line? {
+fn Block.optional(self, keyword: Keyword) -> Line? {
   claim fails == (@lines.count(own => own.keyword == keyword) > 1)
   claim if succeeds { result == @own_line(keyword) }
 
   @up_to(1, keyword).pop()
 }
 
-fn Block.up_to(self, most: Size, keyword: Str) -> List<Line> {
+fn Block.up_to(self, most: Size, keyword: Keyword) -> List<Line> {
   found = @lines.filter(each_line => each_line.keyword == keyword)
   if found.get(most) is some(extra) {
-    fail extra.mistake("this {@head.keyword} has too many `{keyword}` lines")
+    fail extra.mistake("this {@head.word} has too many `{keyword.name}` lines")
   }
 
   found
 }
 
-fn Block.missing(self, keyword: Str) -> Mistake {
-  @head.mistake("this {@head.keyword} has no `{keyword}` line")
+fn Block.missing(self, keyword: Keyword) -> Mistake {
+  @head.mistake("this {@head.word} has no `{keyword.name}` line")
 }

@@ -163,12 +163,12 @@ test "a setting may pass over a piece that has its own, and a default needn't be
 }
 
 // A line that gives a setting, or a collar with some settings of its own.
-type Step = margin(Keyword) | collar(List<Keyword>)
-type Keyword = bar | neutral | waste
+type Step = margin(SettingName) | collar(List<SettingName>)
+type SettingName = bar | neutral | waste
 type Steps = List<Step> where it.size <= 8
 
 // Each number gives a different value, and none gives a default.
-fn Keyword.line(self, number: Int) -> Text {
+fn SettingName.line(self, number: Int) -> Text {
   match self {
     :bar => "bar round {number}\n"
     :neutral => "neutral {number}/100\n"
@@ -180,7 +180,8 @@ fn Step.text(self, number: Int) -> Text {
   match self {
     :margin(keyword) => keyword.line(number)
     :collar(own) => {
-      lines = Keyword.all.filter(keyword => own.has(keyword)).map(keyword => keyword.line(number))
+      lines =
+        SettingName.all.filter(keyword => own.has(keyword)).map(keyword => keyword.line(number))
       (["collar\n", "around 20x10\n"] + lines).join("  ")
     }
   }
@@ -265,7 +266,10 @@ test "no line is ignored" {
   expect mistake_in(band + "units in") == "4: `units` has to come first"
   expect mistake_in(" gap 1") == "1: this line is indented, but isn't under a piece"
   expect mistake_in("waste 1\n gap 1") == "2: this line is indented, but isn't under a piece"
-  expect mistake_in("hook").starts_with("1: `hook` isn't a setting")
+  expect mistake_in("hook")
+    == "1: `hook` isn't a setting (units, bar, neutral, waste) or a piece (scroll, c-scroll, s-scroll, collar)"
+  expect mistake_in(hook + "  units in")
+    == "4: this scroll can't have `units`, only spiral, straight, fit, count, bar, neutral, waste, taper"
 }
 
 // Lines that differ from the defaults. A piece can have each of them or be told that it can't.
@@ -284,11 +288,25 @@ const extra_lines = [
   "units in",
 ]
 
-test "each keyword that a piece takes is among those lines" {
-  kind = each(Kind.all)
-  for keyword in "{kind.keywords} {common_keywords}".words() {
-    expect extra_lines.any(extra => extra.starts_with("{keyword} "))
+test "each keyword is among those lines" {
+  keyword = each(Keyword.all)
+  expect extra_lines.any(extra => extra.starts_with("{keyword.name} "))
+}
+
+test "at the margin, each of those lines is a setting that's used, or has to be indented" {
+  extra = each(extra_lines)
+  (before, after) = if extra.starts_with("units") {
+    ("", band)
+  } else {
+    (band, "collar\n around 9x9")
   }
+
+  changed = parse("{before}{extra}\n{after}") catch mistake {
+    expect mistake.message == "`{extra.cut(' ').0}` has to be indented under its piece"
+    return
+  }
+
+  expect changed != parse("{before}\n{after}")
 }
 
 test "one more line in a piece either changes it or is a mistake" {

@@ -1,13 +1,16 @@
-// One line of a job file: a keyword, and the values that follow it.
+// One line of a job file: its first word, and the values that follow it.
 import ./axis { Neutral }
 import ./bar { Bar, Taper }
 import ./blank { Share, Waste }
 import ./collar { Bundle }
 import ./fit { Opening }
+import ./keyword { Keyword }
 import ./scroll { Growth, Spiral, Turns }
 import ./units { Length, PositiveLength, Unit, million }
 
-pub data Line { number: Int, is_indented: Bool, keyword: Text, values: List<Text> }
+// `keyword` is none if the first word starts a piece, or is unknown.
+pub data Line { number: Int, is_indented: Bool, word: Text, keyword: Keyword?, values: List<Text> }
+
 pub data Mistake { line_number: Int, message: Text }
 
 pub type Count = Int where 1 <= it <= 1_000_000
@@ -22,8 +25,18 @@ pub fn Line.read(number: Int, text: Str) -> Line? {
   }
 
   if words.is_empty() or words[0].starts_with("#") { return none }
-  keyword = words.remove(0)
-  Line { number, is_indented: text[0].is_space(), keyword, values: words }
+  Line.new(number, is_indented: text[0].is_space(), words: words)
+}
+
+pub fn Line.new(number: Int, is_indented: Bool, take words: List<Text>) -> Line {
+  require words.size > 0
+
+  // Its keyword is the one that its first word spells.
+  claim [result.word] + result.values == old words
+  claim every known: Keyword { (result.keyword == known) == (known.name == result.word) }
+
+  word = words.remove(0)
+  Line { number, is_indented, keyword: Keyword.from_name(word), word, values: words }
 }
 
 pub fn Line.mistake(self, message: Str) -> Mistake { Mistake { line_number: @number, message } }
@@ -33,20 +46,27 @@ fn Line.expected(self, forms: Str) -> Mistake { @mistake("expected {forms}") }
 // A taper on square bar may give its tip in either form.
 const any_square = Bar { outline: :rectangular, width: 1, thickness: 1 }
 
-// Fails unless some piece could have this line, on some bar.
-pub fn Line.check_values(self, unit: Unit) {
-  match @keyword {
-    "count" => _ = @count()
-    "bar" => _ = @bar(unit)
-    "neutral" => _ = @neutral()
-    "waste" => _ = @waste(unit)
-    "taper" => _ = @taper(unit, any_square)
-    "spiral" => _ = @spiral(unit)
-    "fit" => _ = @fit(unit)
-    "around" => _ = @bundle(unit)
-    "straight" | "gap" => _ = @only_length(unit)
-    else => fail @mistake("no piece can have `{@keyword}`")
+// Whether the line has a keyword, and values that would suit it on some bar.
+pub fn Line.is_well_formed(self, unit: Unit) -> Bool {
+  known = @keyword else return false
+  {
+    match known {
+      :units => _ = @unit()
+      :spiral => _ = @spiral(unit)
+      :straight | :gap => _ = @only_length(unit)
+      :fit => _ = @fit(unit)
+      :around => _ = @bundle(unit)
+      :count => _ = @count()
+      :bar => _ = @bar(unit)
+      :neutral => _ = @neutral()
+      :waste => _ = @waste(unit)
+      :taper => _ = @taper(unit, any_square)
+    }
+  } catch _ {
+    return false
   }
+
+  true
 }
 
 pub fn Line.unit(self) -> Unit {
@@ -152,7 +172,7 @@ pub fn Line.fit(self, unit: Unit) -> Opening {
 }
 
 pub fn Line.only_length(self, unit: Unit) -> Length {
-  [word] = @values else fail @expected("`{@keyword} LENGTH`")
+  [word] = @values else fail @expected("`{@word} LENGTH`")
   @length(word, unit)
 }
 

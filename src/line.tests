@@ -8,7 +8,7 @@ fn given(text: Str) -> Line { Line.read(7, text) else panic("the line isn't blan
 test "comments and blank lines are skipped" {
   expect Line.read(1, each("", " \t", "# a note", "  #gap 2")) is none
   expect given("\tcollar  Band #2 # for the gate")
-    == Line { number: 7, is_indented: true, keyword: "collar", values: ["Band", "#2"] }
+    == Line { number: 7, is_indented: true, word: "collar", keyword: none, values: ["Band", "#2"] }
 }
 
 test "bars are square, round or flat" {
