@@ -9,6 +9,7 @@ import ./keyword { Keyword, Kind, names_where }
 import ./line { Count, Line, Mistake }
 import ./piece { Piece, Plan, Shape }
 import ./scroll { Scroll }
+import ./split
 import ./units { Unit }
 
 pub data Job { unit: Unit, items: List<Item> }
@@ -103,7 +104,7 @@ spec fn is_count(count: Count, given: Line?) -> Bool {
 
 spec fn count_pieces(written: [Block]) -> Int { written.count(block => block.is_piece()) }
 
-pub fn parse(text: Str) -> Job { from_blocks(blocks(read_lines(text))) }
+pub fn parse(text: Str) -> Job { from_blocks(blocks(split.into_lines(text))) }
 
 fn from_blocks(written: [Block]) -> Job {
   // Each piece is in the job once, in order, with the settings that it was given.
@@ -172,33 +173,6 @@ fn from_blocks(written: [Block]) -> Job {
   }
 
   Job { unit, items }
-}
-
-// Leaves out blank lines and comments. A line that's left under a commented-out piece is a mistake,
-// since it would go to the piece above.
-fn read_lines(text: Str) -> List<Line> {
-  with_line_feeds = text.trim_prefix("\u{feff}").replace("\r\n", "\n").replace("\r", "\n")
-  var found = List<Line>(), commented_out_at: Int? = none
-  for index, written in with_line_feeds.lines() {
-    if is_commented_out_piece(written) { commented_out_at = index + 1 }
-    next = Line.read(index + 1, written) else continue
-    if next.is_indented and commented_out_at is some(number) {
-      fail next.mistake("this line is under a piece that's commented out, on line {number}")
-    }
-
-    commented_out_at = none
-    found.push(next)
-  }
-
-  found
-}
-
-const comment_marks = ascii_set_where(byte => byte == '#' or byte.is_space())
-
-fn is_commented_out_piece(written: Str) -> Bool {
-  written.starts_with("#")
-    and written.trim_start_chars(comment_marks).words().first() is some(word)
-    and Kind.from_word(word) is not none
 }
 
 fn blocks(lines: [Line]) -> List<Block> {

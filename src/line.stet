@@ -15,19 +15,6 @@ pub data Mistake { line_number: Int, message: Text }
 
 pub type Count = Int where 1 <= it <= 1_000_000
 
-// Returns none for a line with nothing on it but a comment. After the start of a line, only a # by
-// itself begins one, so that a piece can be named "Collar #2".
-pub fn Line.read(number: Int, text: Str) -> Line? {
-  var words = List<Text>()
-  for word in text.words() {
-    if word == "#" { break }
-    words.push(word)
-  }
-
-  if words.is_empty() or words[0].starts_with("#") { return none }
-  Line.new(number, is_indented: text[0].is_space(), words: words)
-}
-
 pub fn Line.new(number: Int, is_indented: Bool, take words: List<Text>) -> Line {
   require words.size > 0
 

@@ -1,15 +1,11 @@
 import ./helpers { mm }
+import ./split
 
 const square = Bar { outline: :rectangular, width: 10 * mm, thickness: 10 * mm }
 const flat = Bar { outline: :rectangular, width: 20 * mm, thickness: 6 * mm }
 
-fn given(text: Str) -> Line { Line.read(7, text) else panic("the line isn't blank") }
-
-test "comments and blank lines are skipped" {
-  expect Line.read(1, each("", " \t", "# a note", "  #gap 2")) is none
-  expect given("\tcollar  Band #2 # for the gate")
-    == Line { number: 7, is_indented: true, word: "collar", keyword: none, values: ["Band", "#2"] }
-}
+// Reads the text as line 7 of a job.
+fn given(text: Str) -> Line { split.into_lines("\n".repeat(6) + text)[0] }
 
 test "bars are square, round or flat" {
   expect given("bar square 10").bar(:millimetre) == square
