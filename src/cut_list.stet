@@ -6,7 +6,8 @@ import unicode
 import ./bar { Bar, Taper }
 import ./blank { is_enough, marks_tapers }
 import ./drawing { Extent }
-import ./job { Item, Job }
+import ./item { Item }
+import ./job { Job }
 import ./piece { Plan }
 import ./scroll { Scroll }
 import ./units { Length, Unit }

@@ -1,7 +1,8 @@
 import ./helpers { job_lines, mm }
+import ./item { Item }
 import ./job
 
-fn item_of(lines: Str) -> job.Item { job.parse(job_lines("bar flat 20x6;{lines}")).items[0] }
+fn item_of(lines: Str) -> Item { job.parse(job_lines("bar flat 20x6;{lines}")).items[0] }
 
 fn fitted(lines: Str) -> Scroll {
   :scroll(coil) = item_of(lines).plan(:millimetre, :millimetre).shape else panic("it's a scroll")

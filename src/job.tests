@@ -1,5 +1,6 @@
+import ./fit { Opening }
 import ./helpers { job_lines, mm }
-import ./scroll
+import ./scroll { Scroll, Spiral }
 
 const band = "bar square 6\ncollar\n  around 20x10\n"
 
@@ -399,7 +400,7 @@ test "a scroll's lone taper is for its tip" {
 }
 
 test "a double scroll's lone spiral and taper are for both ends" {
-  spiral = scroll.Spiral { growth: :logarithmic, eye: 8 * mm, outer: 45 * mm, turns: 1_000_000 }
+  spiral = Spiral { growth: :logarithmic, eye: 8 * mm, outer: 45 * mm, turns: 1_000_000 }
   lines = "  bar square 6\n  spiral log from 8 to 45 turns 1\n  taper 9 to 0\n"
   expect taper_lengths("c-scroll\n" + lines) == (9, 9)
   expect taper_lengths("s-scroll\n" + lines) == (9, 9)
@@ -408,7 +409,7 @@ test "a double scroll's lone spiral and taper are for both ends" {
 
   two_spirals = lines + "  spiral log from 8 to 30 turns 1"
   expect parse("s-scroll\n" + two_spirals).items[0].piece.shape
-    == :scroll(Scroll { spiral, far_end: :s_spiral(scroll.Spiral { ..spiral, outer: 30 * mm }) })
+    == :scroll(Scroll { spiral, far_end: :s_spiral(Spiral { ..spiral, outer: 30 * mm }) })
   expect mistake_in("scroll\n" + two_spirals) == "5: this scroll has too many `spiral` lines"
 }
 
