@@ -130,19 +130,20 @@ fn read_opening(block: Block, unit: Unit) -> Opening {
   for own in block.lines {
     if own.keyword != :fit { continue }
     given = own.fit(unit)
-    if (given.length is not none and opening.length is not none)
-        or (given.height is not none and opening.height is not none) {
-      fail own.mistake("this {block.head.word} has too many `fit {own.values[0]}` lines")
+    edit size = match given.side {
+      :length => opening.length
+      :height => opening.height
     }
 
-    if given.length is not none and block.optional(:straight) is not none {
+    if size is not none {
+      fail own.mistake("this {block.head.word} has too many `fit {given.side.name}` lines")
+    }
+
+    if given.side is :length and block.optional(:straight) is not none {
       fail own.mistake("`fit length` works out the straight, so it can't go with `straight`")
     }
 
-    opening = Opening {
-      length: given.length else opening.length,
-      height: given.height else opening.height,
-    }
+    size = given.size
   }
 
   opening
@@ -172,9 +173,10 @@ fn length_or_zero(block: Block, keyword: Keyword, unit: Unit) -> Length {
 pub spec fn is_opening(opening: Opening, lines: [Line], unit: Unit) -> Bool {
   every own in lines {
     if own.keyword == :fit {
-      own.fit(unit) returns given
-        and (given.length is none or given.length == opening.length)
-        and (given.height is none or given.height == opening.height)
+      own.fit(unit) returns given and match given.side {
+        :length => opening.length == given.size
+        :height => opening.height == given.size
+      }
     }
   }
 }

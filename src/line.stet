@@ -3,7 +3,6 @@ import ./axis { Neutral }
 import ./bar { Bar, Taper }
 import ./blank { Share, Waste }
 import ./collar { Bundle }
-import ./fit { Opening }
 import ./keyword { Keyword }
 import ./scroll { Growth, Spiral, Turns }
 import ./units { Length, PositiveLength, Unit, million }
@@ -14,6 +13,10 @@ pub data Line { number: Int, is_indented: Bool, word: Text, keyword: Keyword?, v
 pub data Mistake { line_number: Int, message: Text }
 
 pub type Count = Int where 1 <= it <= 1_000_000
+
+// A `fit` line gives the size of one side of a piece's opening.
+pub data Fit { side: Side, size: PositiveLength }
+pub type Side = length | height
 
 pub fn Line.new(number: Int, is_indented: Bool, take words: List<Text>) -> Line {
   require words.size > 0
@@ -150,12 +153,12 @@ pub fn Line.bundle(self, unit: Unit) -> Bundle {
   :rectangle(@positive_length(width, unit), @positive_length(height, unit), corner)
 }
 
-pub fn Line.fit(self, unit: Unit) -> Opening {
-  match @values {
-    ["length", size] => Opening { length: @positive_length(size, unit) }
-    ["height", size] => Opening { height: @positive_length(size, unit) }
-    else => fail @expected("`fit length SIZE` or `fit height SIZE`")
+pub fn Line.fit(self, unit: Unit) -> Fit {
+  if @values is [word, size] and Side.from_name(word) is some(side) {
+    return Fit { side, size: @positive_length(size, unit) }
   }
+
+  fail @expected("`fit length SIZE` or `fit height SIZE`")
 }
 
 pub fn Line.only_length(self, unit: Unit) -> Length {

@@ -63,3 +63,8 @@ test "a spiral has a kind, two radii and its turns" {
   )
   expect given(wrong).spiral(:millimetre) fails Mistake { .. }
 }
+
+test "a `fit` line gives one side" {
+  expect given("fit length 300").fit(:millimetre) == Fit { side: :length, size: 300 * mm }
+  expect given("fit height 90").fit(:millimetre) == Fit { side: :height, size: 90 * mm }
+}
