@@ -6,6 +6,7 @@ import unicode
 import ./bar { Bar, Taper }
 import ./blank { is_enough, marks_tapers }
 import ./drawing { Extent }
+import ./fit { Opening }
 import ./item { Item }
 import ./job { Job }
 import ./piece { Plan }
@@ -211,23 +212,19 @@ fn Row.notes(self, unit: Unit, shown: Unit) -> List<Text> {
   claim if @plan.overall is some(size) { result.last() == overall_note(size, shown) }
 
   var notes = taper_notes(self, unit, shown)
-  if @plan.shape is :scroll(fitted) { notes += fit_notes(@item, fitted, unit, shown) }
+  if @plan.shape is :scroll(fitted) { notes += fit_notes(@item.opening, fitted, unit, shown) }
   if @plan.overall is some(size) { notes.push(overall_note(size, shown)) }
   notes
 }
 
 // Gives what was worked out, as lines that can be pasted into the job. So they stay in its unit,
 // and a comment gives their lengths in the other.
-fn fit_notes(item: Item, fitted: Scroll, unit: Unit, shown: Unit) -> List<Text> {
+fn fit_notes(opening: Opening, fitted: Scroll, unit: Unit, shown: Unit) -> List<Text> {
   var notes = List<Text>()
-  if item.opening.height is not none {
-    for index, turns in item.written_turns {
-      spiral = if index == 0 {
-        fitted.spiral
-      } else {
-        fitted.far_spiral() else panic("a plain scroll has one spiral line")
-      }
-
+  if opening.height is not none {
+    for spiral in fitted.spirals() {
+      // A spiral that had no line of its own gets none here.
+      turns = spiral.written_turns else continue
       radii = "from {unit.show(spiral.eye)} to {unit.show(spiral.outer)}"
       converted = "from {shown.show_finely(spiral.eye)} to {shown.show_finely(spiral.outer)}"
       notes.push(
@@ -236,7 +233,7 @@ fn fit_notes(item: Item, fitted: Scroll, unit: Unit, shown: Unit) -> List<Text> 
     }
   }
 
-  if item.opening.length is not none {
+  if opening.length is not none {
     converted = shown.show_finely(fitted.straight)
     notes.push(with_comment("straight {unit.show(fitted.straight)}", converted, unit, shown))
   }

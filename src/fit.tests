@@ -63,7 +63,14 @@ test "the radius is the last whole mark that fits, whatever size the pattern is 
   // A half circle is twice as high as its outer face's radius, and this one is a little less.
   pattern = each("from 99 to 100", "from 0.099 to 0.1", "from 990000 to 1000000")
   coil = fitted("scroll; spiral archimedean {pattern} turns 0.5; straight 7.77; fit height 111.6")
-  spiral = Spiral { growth: :archimedean, eye: 49_500_000, outer: 50 * mm, turns: 500_000 }
+  spiral = Spiral {
+    growth: :archimedean,
+    eye: 49_500_000,
+    outer: 50 * mm,
+    turns: 500_000,
+    written_turns: "0.5",
+  }
+
   expect coil == Scroll { spiral, straight: 7_770_000 }
 }
 

@@ -6,19 +6,11 @@ import ./fit { Opening }
 import ./keyword { Keyword, Kind, names_where }
 import ./line { Count, Line }
 import ./piece { Piece, Plan, Shape }
-import ./scroll { Scroll }
+import ./scroll { Scroll, Spiral }
 import ./settings { Settings, is_bar, is_neutral, is_waste }
 import ./units { Length, Unit }
 
-// `written_turns` has each spiral line's turns, spelled as the smith spelled them.
-pub data Item {
-  line_number: Int,
-  name: Text,
-  count: Count,
-  piece: Piece,
-  opening: Opening,
-  written_turns: List<Text>,
-}
+pub data Item { line_number: Int, name: Text, count: Count, piece: Piece, opening: Opening }
 
 pub fn Item.plan(self, unit: Unit, shown: Unit) -> Plan { fit.plan(@piece, @opening, unit, shown) }
 
@@ -81,7 +73,6 @@ pub fn Item.read(block: Block, kind: Kind, unit: Unit, inherited: Settings) -> I
       waste: settings.waste,
     },
     opening: read_opening(block, unit),
-    written_turns: read_written_turns(block),
   }
 }
 
@@ -109,7 +100,7 @@ fn read_shape(block: Block, kind: Kind, unit: Unit) -> Shape {
     :c_scroll | :s_scroll => {
       spirals = block.up_to(2, :spiral).map(written => written.spiral(unit))
       spiral = spirals.first() else fail block.missing(:spiral)
-      far = spirals.get(1) else spiral
+      far = spirals.get(1) else Spiral { ..spiral, written_turns: none }
       :scroll(Scroll {
         spiral,
         straight: length_or_zero(block, :straight, unit),
@@ -147,11 +138,6 @@ fn read_opening(block: Block, unit: Unit) -> Opening {
   }
 
   opening
-}
-
-// Returns the last word of each `spiral` line.
-fn read_written_turns(block: Block) -> List<Text> {
-  block.up_to(2, :spiral).map(own => own.values.last() else panic("the spiral has been read"))
 }
 
 fn read_tapers(block: Block, kind: Kind, unit: Unit, stock: Bar) -> (Taper?, Taper?) {

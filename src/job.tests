@@ -400,12 +400,13 @@ test "a scroll's lone taper is for its tip" {
 }
 
 test "a double scroll's lone spiral and taper are for both ends" {
-  spiral = Spiral { growth: :logarithmic, eye: 8 * mm, outer: 45 * mm, turns: 1_000_000 }
+  repeated = Spiral { growth: :logarithmic, eye: 8 * mm, outer: 45 * mm, turns: 1_000_000 }
+  spiral = Spiral { ..repeated, written_turns: "1" }
   lines = "  bar square 6\n  spiral log from 8 to 45 turns 1\n  taper 9 to 0\n"
   expect taper_lengths("c-scroll\n" + lines) == (9, 9)
   expect taper_lengths("s-scroll\n" + lines) == (9, 9)
   expect parse("c-scroll\n" + lines).items[0].piece.shape
-    == :scroll(Scroll { spiral, far_end: :c_spiral(spiral) })
+    == :scroll(Scroll { spiral, far_end: :c_spiral(repeated) })
 
   two_spirals = lines + "  spiral log from 8 to 30 turns 1"
   expect parse("s-scroll\n" + two_spirals).items[0].piece.shape

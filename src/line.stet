@@ -137,6 +137,7 @@ pub fn Line.spiral(self, unit: Unit) -> Spiral {
     eye: @positive_length(eye, unit),
     outer: @positive_length(outer, unit),
     turns: @turns(turns),
+    written_turns: turns,
   }
 }
 

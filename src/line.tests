@@ -52,8 +52,14 @@ test "units, counts and the neutral axis are checked as they're read" {
 }
 
 test "a spiral has a kind, two radii and its turns" {
-  expect given("spiral log from 8 to 45 turns 1-1/2").spiral(:millimetre)
-    == Spiral { growth: :logarithmic, eye: 8 * mm, outer: 45 * mm, turns: 1_500_000 }
+  expect given("spiral log from 8 to 45 turns 1-1/2").spiral(:millimetre) == Spiral {
+    growth: :logarithmic,
+    eye: 8 * mm,
+    outer: 45 * mm,
+    turns: 1_500_000,
+    written_turns: "1-1/2",
+  }
+
   wrong = each(
     "spiral log 8 45 1.5",
     "spiral golden from 8 to 45 turns 1",

@@ -18,7 +18,15 @@ pub table Growth | word: Str {
 pub type Turns = Int where 1 <= it <= 1000 * million
 
 // The radii are from the spiral's centre to the inside face, at the tip and where the spiral ends.
-pub data Spiral { growth: Growth, eye: PositiveLength, outer: PositiveLength, turns: Turns }
+// `written_turns` spells the turns as the spiral's own line of the job does. It's none if there's
+// no such line, as for a far end that just repeats the first.
+pub data Spiral {
+  growth: Growth,
+  eye: PositiveLength,
+  outer: PositiveLength,
+  turns: Turns,
+  written_turns: Text? = none,
+}
 
 // A C scroll's second spiral curls to the same side of the bar as its first, and an S scroll's to
 // the other side.
@@ -48,6 +56,10 @@ pub fn Scroll.far_spiral(self) -> Spiral? {
     :tail => none
     :c_spiral(far) | :s_spiral(far) => far
   }
+}
+
+pub fn Scroll.spirals(self) -> List<Spiral> {
+  if @far_spiral() is some(far) { [@spiral, far] } else { [@spiral] }
 }
 
 // This is the face, but it also takes a spiral whose radii are equal, as part of a circle.
