@@ -1,7 +1,4 @@
 // The cut list: a table for each size of bar, in the order that the job first uses them.
-//
-// Throughout, `unit` is the one that the job is written in, and `shown` is that of the smith's
-// rule.
 import unicode
 import ./bar { Bar, Taper }
 import ./blank { is_enough, marks_tapers }
@@ -11,7 +8,7 @@ import ./item { Item }
 import ./job { Job }
 import ./piece { Plan }
 import ./scroll { Scroll }
-import ./units { Length, Unit }
+import ./units { Length, Unit, Units, is_close_to, is_exactly }
 
 // A message for each piece that can't be made.
 pub data Refused { messages: List<Text> }
@@ -23,40 +20,37 @@ data Table { stock: Bar, rows: List<Row>, blanks: Int, total: i128 }
 
 pub fn write(work: Job, shown: Unit) -> Text {
   // There's a list just if every piece can be made.
-  claim fails == (count_refused(work.items, work.unit, shown) > 0)
+  claim fails == (count_refused(work.items, Units { job: work.unit, shown }) > 0)
 
-  tabulate(plan_all(work, shown)).map(table => table.text(work.unit, shown)).join("\n")
+  units = Units { job: work.unit, shown }
+  tabulate(plan_all(work.items, units)).map(table => table.text(units)).join("\n")
 }
 
-spec fn count_refused(items: [Item], unit: Unit, shown: Unit) -> Int {
-  items.count(item => not item.plan(unit, shown) succeeds)
+spec fn count_refused(items: [Item], units: Units) -> Int {
+  items.count(item => not item.plan(units) succeeds)
 }
 
 // A list with a piece left out could be taken for the whole job, so one refusal stops it all.
-fn plan_all(work: Job, shown: Unit) -> List<Row> {
-  claim if succeeds { result.map(row => row.item) == work.items }
+fn plan_all(items: [Item], units: Units) -> List<Row> {
+  claim if succeeds { result.map(row => row.item) == items }
   claim if succeeds {
-    every row in result { row.plan == row.item.plan(work.unit, shown) }
+    every row in result { row.plan == row.item.plan(units) }
   }
 
   // The list is refused just if some piece is, with a message for each such piece.
-  claim fails == (count_refused(work.items, work.unit, shown) > 0)
-  claim if fails Refused { messages } {
-    messages.size == count_refused(work.items, work.unit, shown)
-  }
+  claim fails == (count_refused(items, units) > 0)
+  claim if fails Refused { messages } { messages.size == count_refused(items, units) }
 
   var rows = List<Row>(), messages = List<Text>()
-  for index, item in work.items {
+  for index, item in items {
     // Until a piece is refused, each one so far has its row.
-    invariant if messages.is_empty() { rows.map(row => row.item) == work.items[..index] }
-    invariant every row in rows {
-      row.item.plan(work.unit, shown) returns plan and plan == row.plan
-    }
+    invariant if messages.is_empty() { rows.map(row => row.item) == items[..index] }
+    invariant every row in rows { row.item.plan(units) returns plan and plan == row.plan }
 
-    invariant messages.size == count_refused(work.items[..index], work.unit, shown)
+    invariant messages.size == count_refused(items[..index], units)
 
-    plan = item.plan(work.unit, shown) catch refusal {
-      reason = refusal.reason(work.unit, is_straight_fitted: item.opening.length is not none)
+    plan = item.plan(units) catch refusal {
+      reason = refusal.reason(units.job, is_straight_fitted: item.opening.length is not none)
       messages.push("line {item.line_number}: {item.name} can't be made: {reason}")
       continue
     }
@@ -168,81 +162,83 @@ fn bar_name(stock: Bar, unit: Unit) -> Text {
 
 const alignments: [unicode.Align] = [:right, :right, :right]
 
-fn Table.text(self, unit: Unit, shown: Unit) -> Text {
+fn Table.text(self, units: Units) -> Text {
   // The heading has the table's own bar and totals, and all of its cells follow.
   claim result
-    == "{bar_name(@stock, unit)}: {@blanks.with_noun("blank", "blanks")}, "
-      + "{shown.show(@total)} {shown.symbol} total\n"
-      + unicode.format_table(@cells(unit, shown), alignments)
+    == "{bar_name(@stock, units.job)}: {@blanks.with_noun("blank", "blanks")}, "
+      + "{units.shown.show(@total)} {units.shown.symbol} total\n"
+      + unicode.format_table(@cells(units), alignments)
 
-  summary = "{@blanks.with_noun("blank", "blanks")}, {shown.show(@total)} {shown.symbol} total"
-  "{bar_name(@stock, unit)}: {summary}\n" + unicode.format_table(@cells(unit, shown), alignments)
+  summary =
+    "{@blanks.with_noun("blank", "blanks")}, {units.shown.show(@total)} {units.shown.symbol} total"
+  "{bar_name(@stock, units.job)}: {summary}\n" + unicode.format_table(@cells(units), alignments)
 }
 
-fn Table.cells(self, unit: Unit, shown: Unit) -> List<List<Text>> {
+fn Table.cells(self, units: Units) -> List<List<Text>> {
   // Below the titles, each piece has one line, and then its own notes.
-  claim result.size > 0 and result[1..] == @rows.flat_map(row => row.cells(unit, shown))
+  claim result.size > 0 and result[1..] == @rows.flat_map(row => row.cells(units))
 
   var cells: List<List<Text>> = [["Qty", "Cut", "Finished", "Piece"]]
-  for row in @rows { cells += row.cells(unit, shown) }
+  for row in @rows { cells += row.cells(units) }
   cells
 }
 
-fn Row.cells(self, unit: Unit, shown: Unit) -> List<List<Text>> {
+fn Row.cells(self, units: Units) -> List<List<Text>> {
   // The cut that's printed is exactly the one that was planned, if that's a whole number of steps.
   claim result.first() is some([count, cut, finished, name])
     and count == "{@item.count}"
-    and (@plan.blank.cut % shown.cut_step != 0
-      or units.is_exactly(cut, shown.size, @plan.blank.cut))
-    and units.is_close_to(finished, shown.size, @plan.finished, shown.shown_step)
+    and (@plan.blank.cut % units.shown.cut_step != 0
+      or is_exactly(cut, units.shown.size, @plan.blank.cut))
+    and is_close_to(finished, units.shown.size, @plan.finished, units.shown.shown_step)
     and name == @item.name
-  claim result[1..] == @notes(unit, shown).map(note => note_cells(note))
+  claim result[1..] == @notes(units).map(note => note_cells(note))
 
-  finished = shown.show_rounded(@plan.finished)
+  finished = units.shown.show_rounded(@plan.finished)
   var cells: List<List<Text>> = [
-    ["{@item.count}", shown.show(@plan.blank.cut), finished, @item.name],
+    ["{@item.count}", units.shown.show(@plan.blank.cut), finished, @item.name],
   ]
-  cells + @notes(unit, shown).map(note => note_cells(note))
+  cells + @notes(units).map(note => note_cells(note))
 }
 
-fn Row.notes(self, unit: Unit, shown: Unit) -> List<Text> {
+fn Row.notes(self, units: Units) -> List<Text> {
   // The taper notes come first, and a scroll's size comes last.
-  spec tapers = taper_notes(self, unit, shown)
+  spec tapers = taper_notes(self, units)
   claim result.size >= tapers.size and result[..tapers.size] == tapers
-  claim if @plan.overall is some(size) { result.last() == overall_note(size, shown) }
+  claim if @plan.overall is some(size) { result.last() == overall_note(size, units.shown) }
 
-  var notes = taper_notes(self, unit, shown)
-  if @plan.shape is :scroll(fitted) { notes += fit_notes(@item.opening, fitted, unit, shown) }
-  if @plan.overall is some(size) { notes.push(overall_note(size, shown)) }
+  var notes = taper_notes(self, units)
+  if @plan.shape is :scroll(fitted) { notes += fit_notes(@item.opening, fitted, units) }
+  if @plan.overall is some(size) { notes.push(overall_note(size, units.shown)) }
   notes
 }
 
 // Gives what was worked out, as lines that can be pasted into the job. So they stay in its unit,
 // and a comment gives their lengths in the other.
-fn fit_notes(opening: Opening, fitted: Scroll, unit: Unit, shown: Unit) -> List<Text> {
+fn fit_notes(opening: Opening, fitted: Scroll, units: Units) -> List<Text> {
   var notes = List<Text>()
   if opening.height is not none {
     for spiral in fitted.spirals() {
       // A spiral that had no line of its own gets none here.
       turns = spiral.written_turns else continue
-      radii = "from {unit.show(spiral.eye)} to {unit.show(spiral.outer)}"
-      converted = "from {shown.show_finely(spiral.eye)} to {shown.show_finely(spiral.outer)}"
+      radii = "from {units.job.show(spiral.eye)} to {units.job.show(spiral.outer)}"
+      converted =
+        "from {units.shown.show_finely(spiral.eye)} to {units.shown.show_finely(spiral.outer)}"
       notes.push(
-        with_comment("spiral {spiral.growth.word} {radii} turns {turns}", converted, unit, shown)
+        with_comment("spiral {spiral.growth.word} {radii} turns {turns}", converted, units)
       )
     }
   }
 
   if opening.length is not none {
-    converted = shown.show_finely(fitted.straight)
-    notes.push(with_comment("straight {unit.show(fitted.straight)}", converted, unit, shown))
+    converted = units.shown.show_finely(fitted.straight)
+    notes.push(with_comment("straight {units.job.show(fitted.straight)}", converted, units))
   }
 
   notes
 }
 
-fn with_comment(job_line: Str, converted: Str, unit: Unit, shown: Unit) -> Text {
-  if shown == unit { job_line } else { "{job_line}  # {converted} {shown.symbol}" }
+fn with_comment(job_line: Str, converted: Str, units: Units) -> Text {
+  if units.shown == units.job { job_line } else { "{job_line}  # {converted} {units.shown.symbol}" }
 }
 
 fn overall_note(size: Extent, shown: Unit) -> Text {
@@ -250,10 +246,9 @@ fn overall_note(size: Extent, shown: Unit) -> Text {
 }
 
 // The number that the smith cuts to is never short of the piece's metal and its own waste.
-pub proof fn printed_cut_is_enough(item: Item, unit: Unit, shown: Unit) {
-  claim if item.plan(unit, shown) returns plan
-      and (Row { item, plan }).cells(unit, shown) returns cells {
-    units.is_exactly(cells[0][1], shown.size, plan.blank.cut)
+pub proof fn printed_cut_is_enough(item: Item, units: Units) {
+  claim if item.plan(units) returns plan and (Row { item, plan }).cells(units) returns cells {
+    is_exactly(cells[0][1], units.shown.size, plan.blank.cut)
       and is_enough(plan.blank.cut, plan.forging, item.piece.waste)
   }
 }
@@ -261,49 +256,42 @@ pub proof fn printed_cut_is_enough(item: Item, unit: Unit, shown: Unit) {
 fn note_cells(note: Str) -> List<Text> { ["", "", "", "  {note}"] }
 
 // Tells the smith how much of each end of the blank to draw out.
-fn taper_notes(row: Row, unit: Unit, shown: Unit) -> List<Text> {
+fn taper_notes(row: Row, units: Units) -> List<Text> {
   // Each taper has a note, with the stock for that end.
   claim if row.plan.forging.first_taper is some(taper) {
-    notes_end(result, "first end", taper, row.plan.blank.first_stock, unit, shown)
+    notes_end(result, "first end", taper, row.plan.blank.first_stock, units)
   }
 
   claim if row.plan.forging.second_taper is some(taper)
       and marks_tapers(row.plan.blank, row.plan.forging) {
-    notes_end(result, "second end", taper, row.plan.blank.second_stock, unit, shown)
+    notes_end(result, "second end", taper, row.plan.blank.second_stock, units)
   }
 
   forging = row.plan.forging
   blank = row.plan.blank
   if forging.first_taper is some(taper) and forging.second_taper == taper {
-    return [taper_note("each end", taper, blank.first_stock, unit, shown)]
+    return [taper_note("each end", taper, blank.first_stock, units)]
   }
 
   var notes = List<Text>()
   if forging.first_taper is some(taper) {
-    notes.push(taper_note("first end", taper, blank.first_stock, unit, shown))
+    notes.push(taper_note("first end", taper, blank.first_stock, units))
   }
 
   if forging.second_taper is some(taper) {
-    notes.push(taper_note("second end", taper, blank.second_stock, unit, shown))
+    notes.push(taper_note("second end", taper, blank.second_stock, units))
   }
 
   notes
 }
 
-fn notes_end(
-  notes: [Text],
-  end: Str,
-  taper: Taper,
-  stock: Length,
-  unit: Unit,
-  shown: Unit,
-) -> Bool {
-  notes.has(taper_note(end, taper, stock, unit, shown))
-    or notes.has(taper_note("each end", taper, stock, unit, shown))
+fn notes_end(notes: [Text], end: Str, taper: Taper, stock: Length, units: Units) -> Bool {
+  notes.has(taper_note(end, taper, stock, units))
+    or notes.has(taper_note("each end", taper, stock, units))
 }
 
-fn taper_note(end: Str, taper: Taper, stock: Length, unit: Unit, shown: Unit) -> Text {
-  length = shown.show_given(taper.length, unit)
-  tip = "{shown.show_given(taper.tip_width, unit)}x{shown.show_given(taper.tip_thickness, unit)}"
-  "{end}: draw {shown.show_rounded(stock)} out to {length}, ending at {tip}"
+fn taper_note(end: Str, taper: Taper, stock: Length, units: Units) -> Text {
+  length = units.show_given(taper.length)
+  tip = "{units.show_given(taper.tip_width)}x{units.show_given(taper.tip_thickness)}"
+  "{end}: draw {units.shown.show_rounded(stock)} out to {length}, ending at {tip}"
 }

@@ -5,21 +5,21 @@ import ./piece { Piece, Plan }
 import ./refusal { Refusal }
 import ./scroll { Scroll, Spiral }
 import ./search { Marks }
-import ./units { PositiveLength, Unit, max_length }
+import ./units { PositiveLength, Unit, Units, max_length }
 
 // A scroll is fitted to the sides that are given.
 pub data Opening { length: PositiveLength? = none, height: PositiveLength? = none }
 
 // Plans the piece in its fitted shape, or as it's written if it has no opening. It's fitted in
-// marks of the job's `unit`, and only its blank is rounded in the unit that's `shown`.
-pub fn plan(written: Piece, opening: Opening, unit: Unit, shown: Unit) -> Plan {
+// marks of the job's unit, and only its blank is rounded in the unit that's shown.
+pub fn plan(written: Piece, opening: Opening, units: Units) -> Plan {
   // The plan is the very one that the piece would get if its fitted shape had been written.
   claim if succeeds {
-    result == Piece { ..written, shape: result.shape }.plan(shown)
+    result == Piece { ..written, shape: result.shape }.plan(units.shown)
   }
 
   claim if opening.length is none and opening.height is none {
-    succeeds == (written.plan(shown) succeeds) and (fails or result.shape == written.shape)
+    succeeds == (written.plan(units.shown) succeeds) and (fails or result.shape == written.shape)
   }
 
   // A scroll is never longer or higher than its opening.
@@ -31,28 +31,29 @@ pub fn plan(written: Piece, opening: Opening, unit: Unit, shown: Unit) -> Plan {
 
   // Its shape is the fitted one, whose straight is a whole number of marks and couldn't be longer.
   claim if succeeds and written.shape is :scroll(pattern) {
-    result.shape
-      == :scroll(fit_length(written, fit_height(written, pattern, opening, unit), opening, unit))
+    result.shape == :scroll(
+      fit_length(written, fit_height(written, pattern, opening, units.job), opening, units.job)
+    )
   }
 
   claim if succeeds and opening.length is some(length) and result.shape is :scroll(coil) {
-    coil.straight % unit.shown_step == 0
-      and written.size_as(Scroll { ..coil, straight: coil.straight + unit.shown_step }).length
+    coil.straight % units.job.shown_step == 0
+      and written.size_as(Scroll { ..coil, straight: coil.straight + units.job.shown_step }).length
         > length
   }
 
-  :scroll(pattern) = written.shape else return written.plan(shown)
-  if opening == Opening {} { return written.plan(shown) }
+  :scroll(pattern) = written.shape else return written.plan(units.shown)
+  if opening == Opening {} { return written.plan(units.shown) }
   written.check_tapers_thin()
   pattern.check_opens()
 
-  fitted = fit_length(written, fit_height(written, pattern, opening, unit), opening, unit)
-  if opening.length is not none and fitted.straight > max_length - unit.shown_step {
+  fitted = fit_length(written, fit_height(written, pattern, opening, units.job), opening, units.job)
+  if opening.length is not none and fitted.straight > max_length - units.job.shown_step {
     fail Refusal.opening_too_large
   }
 
   is_too_long = opening.length is some(length) and written.size_as(fitted).length > length
-  made = Piece { ..written, shape: :scroll(fitted) }.plan(shown) catch refusal {
+  made = Piece { ..written, shape: :scroll(fitted) }.plan(units.shown) catch refusal {
     fail if is_too_long { Refusal.too_long_for_opening(refusal) } else { refusal }
   }
 
@@ -68,10 +69,10 @@ pub proof fn showing_changes_only_the_cut(
   one: Unit,
   other: Unit,
 ) {
-  claim not (plan(written, opening, unit, one) fails
-    and plan(written, opening, unit, other) succeeds)
-  claim if plan(written, opening, unit, one) returns first
-      and plan(written, opening, unit, other) returns second {
+  claim not (plan(written, opening, Units { job: unit, shown: one }) fails
+    and plan(written, opening, Units { job: unit, shown: other }) succeeds)
+  claim if plan(written, opening, Units { job: unit, shown: one }) returns first
+      and plan(written, opening, Units { job: unit, shown: other }) returns second {
     first.is_same_piece(second)
   }
 

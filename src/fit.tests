@@ -2,10 +2,12 @@ import ./helpers { job_lines, mm }
 import ./item { Item }
 import ./job
 
+const metric = Units { job: :millimetre, shown: :millimetre }
+
 fn item_of(lines: Str) -> Item { job.parse(job_lines("bar flat 20x6;{lines}")).items[0] }
 
 fn fitted(lines: Str) -> Scroll {
-  :scroll(coil) = item_of(lines).plan(:millimetre, :millimetre).shape else panic("it's a scroll")
+  :scroll(coil) = item_of(lines).plan(metric).shape else panic("it's a scroll")
   coil
 }
 
@@ -27,8 +29,7 @@ test "the straight is 0 if there's no room for one, and the scroll may still be 
 
 test "a straight that lies under its spiral adds no length" {
   coil = "spiral log from 8 to 40 turns 1.5"
-  size =
-    item_of("scroll; {coil}").plan(:millimetre, :millimetre).overall else panic("it's a scroll")
+  size = item_of("scroll; {coil}").plan(metric).overall else panic("it's a scroll")
   expect fitted("scroll; {coil}; fit length {size.length}/{mm}").straight > 10 * mm
 }
 

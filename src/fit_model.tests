@@ -5,7 +5,7 @@ import ./drawing { Extent }
 import ./job
 import ./refusal { Refusal }
 import ./scroll { Growth }
-import ./units { Unit }
+import ./units { Unit, Units }
 
 // Lengths here are in marks, but a pattern's radii are in whole units.
 type Eye = Int where 1 <= it <= 20
@@ -33,6 +33,8 @@ data Sample {
   height: Height,
   spare: Spare,
 }
+
+fn Sample.units(self) -> Units { Units { job: @unit, shown: @shown } }
 
 fn Sample.marks_per_unit(self) -> Int {
   if @unit is :millimetre { 10 } else { 32 }
@@ -147,7 +149,7 @@ fn Sample.is_low_enough(self, radius: Int) -> Bool {
 // Returns the refusal that the program and the model agree on, or none if the scroll is fitted.
 fn compare(sample: Sample) -> Refusal? {
   item = sample.fitted_job().items[0]
-  plan = item.plan(sample.unit, sample.shown) catch refused {
+  plan = item.plan(sample.units()) catch refused {
     expect is_explained(sample, refused)
     check_advice(sample)
     return refused
@@ -156,8 +158,8 @@ fn compare(sample: Sample) -> Refusal? {
   :scroll(coil) = plan.shape else panic("it's a scroll")
   radius = if sample.sides is :length { none } else { coil.spiral.outer / sample.nanometres(1) }
   straight = sample.straight_for(radius)
-  expect plan.shape == item.plan(sample.unit, sample.unit).shape
-  expect plan == sample.plain_job(radius, straight).items[0].plan(sample.unit, sample.shown)
+  expect plan.shape == item.plan(Units { job: sample.unit, shown: sample.unit }).shape
+  expect plan == sample.plain_job(radius, straight).items[0].plan(sample.units())
 
   size = plan.overall else panic("it's a scroll")
   expect sample.sides is :height(_) or size.length <= sample.nanometres(sample.length())
@@ -193,7 +195,7 @@ fn refusal_at(sample: Sample, radius: Int?) -> Refusal? {
   is_too_long = sample.sides is not :height(_)
     and sample.size(radius, straight).length > sample.nanometres(sample.length())
   item = sample.plain_job(radius, straight).items[0]
-  _ = item.plan(sample.unit, sample.shown) catch refused {
+  _ = item.plan(sample.units()) catch refused {
     return if is_too_long { :too_long_for_opening(refused) } else { refused }
   }
 

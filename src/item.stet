@@ -8,11 +8,11 @@ import ./line { Count, Line }
 import ./piece { Piece, Plan, Shape }
 import ./scroll { Scroll, Spiral }
 import ./settings { Settings, is_bar, is_neutral, is_waste }
-import ./units { Length, Unit }
+import ./units { Length, Unit, Units }
 
 pub data Item { line_number: Int, name: Text, count: Count, piece: Piece, opening: Opening }
 
-pub fn Item.plan(self, unit: Unit, shown: Unit) -> Plan { fit.plan(@piece, @opening, unit, shown) }
+pub fn Item.plan(self, units: Units) -> Plan { fit.plan(@piece, @opening, units) }
 
 pub fn Item.read(block: Block, kind: Kind, unit: Unit, inherited: Settings) -> Item {
   claim if succeeds {

@@ -1,6 +1,7 @@
 import math { pi }
 import ./fit
 import ./helpers { mm }
+import ./units { Units }
 
 const strap = Bar { outline: :rectangular, width: 12 * mm, thickness: 4 * mm }
 
@@ -184,7 +185,7 @@ test "scrolls of extreme sizes are fitted or refused" (
 ) {
   set_time_limit(120s)
   opening = fit.Opening { length: length?.length, height: height?.length }
-  plan = fit.plan(extreme_piece(extremes), opening, unit, shown) catch _ { return }
+  plan = fit.plan(extreme_piece(extremes), opening, Units { job: unit, shown }) catch _ { return }
   size = plan.overall else return
   if opening.length is some(most) { expect size.length <= most }
   if opening.height is some(most) { expect size.height <= most }

@@ -20,6 +20,10 @@ pub table Unit | symbol: Str | size: PositiveLength | cut_step: PositiveLength
   inch       | "in" | 25_400_000 | 793_750 | 793_750 | 25_400
 }
 
+// `job` is the unit that the job is written and fitted in, and `shown` is that of the smith's rule.
+// They differ only with `--show`.
+pub data Units { job: Unit, shown: Unit }
+
 pub fn Unit.from_symbol(word: Str) -> Unit? {
   claim every unit: Unit { (result == unit) == (unit.symbol == word) }
 
@@ -169,15 +173,15 @@ pub fn Unit.show_rounded(self, nanometres: Size) -> Text {
   @show((nanometres + @shown_step / 2) / @shown_step * @shown_step)
 }
 
-// Writes a length that the smith gave in `given_in`. It's only rounded if that's another unit.
-pub fn Unit.show_given(self, length: Length, given_in: Unit) -> Text {
-  claim if given_in == self {
-    is_close_to(result, @size, length, step: 1)
+// Writes a length that the smith gave in the job. It's only rounded if another unit is shown.
+pub fn Units.show_given(self, length: Length) -> Text {
+  claim if @shown == @job {
+    is_close_to(result, @shown.size, length, step: 1)
   } else {
-    is_exactly(result, @size, nearest_step(length, @shown_step))
+    is_exactly(result, @shown.size, nearest_step(length, @shown.shown_step))
   }
 
-  if given_in == self { @show(length) } else { @show_rounded(length) }
+  if @shown == @job { @shown.show(length) } else { @shown.show_rounded(length) }
 }
 
 // Writes a length that a scroll is to be made to. An error in a radius adds up around each turn, so

@@ -51,16 +51,16 @@ test "a size is rounded up to a mark, unless it's on one" {
 }
 
 test "a length that was given in the other unit goes to the nearest mark, and halves go up" {
-  expect Unit.millimetre.show_given(19_050_000, :inch) == "19.1"
-  expect Unit.millimetre.show_given(6_350_000, :inch) == "6.4"
-  expect Unit.millimetre.show_given(19_049_999, :inch) == "19"
-  expect Unit.inch.show_given(396_875, :millimetre) == "1/32"
-  expect Unit.inch.show_given(396_874, :millimetre) == "0"
+  expect Units { job: :inch, shown: :millimetre }.show_given(19_050_000) == "19.1"
+  expect Units { job: :inch, shown: :millimetre }.show_given(6_350_000) == "6.4"
+  expect Units { job: :inch, shown: :millimetre }.show_given(19_049_999) == "19"
+  expect Units { job: :millimetre, shown: :inch }.show_given(396_875) == "1/32"
+  expect Units { job: :millimetre, shown: :inch }.show_given(396_874) == "0"
 }
 
 test "a length that was given in the same unit isn't rounded" {
-  expect Unit.millimetre.show_given(19_050_000, :millimetre) == "19.05"
-  expect Unit.inch.show_given(396_875, :inch) == "1/64"
+  expect Units { job: :millimetre, shown: :millimetre }.show_given(19_050_000) == "19.05"
+  expect Units { job: :inch, shown: :inch }.show_given(396_875) == "1/64"
 }
 
 test "a fine length is a decimal with no trailing zeros, and halves go up" {
