@@ -4,6 +4,7 @@ import ./cut_list
 import ./drawing { Extent }
 import ./job
 import ./refusal { Refusal }
+import ./row { Refused }
 import ./scroll { Growth }
 import ./units { Unit, Units }
 
@@ -204,7 +205,7 @@ fn refusal_at(sample: Sample, radius: Int?) -> Refusal? {
 
 // Ends that meet get advice that the smith can follow, so only a written straight is to be longer.
 fn check_advice(sample: Sample) {
-  _ = cut_list.write(sample.fitted_job(), sample.shown) catch cut_list.Refused { messages } {
+  _ = cut_list.write(sample.fitted_job(), sample.shown) catch Refused { messages } {
     message = messages[0]
     ends_meet = message.contains("its two ends run into each other")
     is_written = sample.sides is :height(_)
