@@ -30,21 +30,22 @@ const alignments: [unicode.Align] = [:right, :right, :right]
 fn table_text(table: Table, units: Units) -> Text {
   // The heading has the table's own bar and totals, and all of its cells follow.
   claim result
-    == "{bar_name(table.stock, units.job)}: {table.blanks.with_noun("blank", "blanks")}, "
+    == "{bar_name(table.bar, units.job)}: {table.blanks.with_noun("blank", "blanks")}, "
       + "{units.shown.show(table.total)} {units.shown.symbol} total\n"
       + unicode.format_table(table_cells(table, units), alignments)
 
-  summary = "{table.blanks.with_noun("blank", "blanks")}, {units.shown.show(table.total)} {units.shown.symbol} total"
-  "{bar_name(table.stock, units.job)}: {summary}\n"
+  blanks = table.blanks.with_noun("blank", "blanks")
+  summary = "{blanks}, {units.shown.show(table.total)} {units.shown.symbol} total"
+  "{bar_name(table.bar, units.job)}: {summary}\n"
     + unicode.format_table(table_cells(table, units), alignments)
 }
 
-fn bar_name(stock: Bar, unit: Unit) -> Text {
-  width = unit.show(stock.width)
-  match stock.outline {
+fn bar_name(bar: Bar, unit: Unit) -> Text {
+  width = unit.show(bar.width)
+  match bar.outline {
     :round => "Round {width} {unit.symbol}"
-    :rectangular if stock.width == stock.thickness => "Square {width} {unit.symbol}"
-    :rectangular => "Flat {width} x {unit.show(stock.thickness)} {unit.symbol}"
+    :rectangular if bar.width == bar.thickness => "Square {width} {unit.symbol}"
+    :rectangular => "Flat {width} x {unit.show(bar.thickness)} {unit.symbol}"
   }
 }
 

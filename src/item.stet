@@ -58,14 +58,14 @@ pub fn Item.read(block: Block, kind: Kind, unit: Unit, inherited: Settings) -> I
     }
   }
 
-  stock = settings.bar else fail block.missing(:bar)
-  (first_taper, second_taper) = read_tapers(block, kind, unit, stock)
+  bar = settings.bar else fail block.missing(:bar)
+  (first_taper, second_taper) = read_tapers(block, kind, unit, bar)
   Item {
     line_number: block.head.number,
     name: ([block.head.word] + block.head.values).join(" "),
     count: if block.optional(:count) is some(count) { count.count() } else { 1 },
     piece: Piece {
-      bar: stock,
+      bar: bar,
       shape: read_shape(block, kind, unit),
       first_taper,
       second_taper,
@@ -140,11 +140,11 @@ fn read_opening(block: Block, unit: Unit) -> Opening {
   opening
 }
 
-fn read_tapers(block: Block, kind: Kind, unit: Unit, stock: Bar) -> (Taper?, Taper?) {
+fn read_tapers(block: Block, kind: Kind, unit: Unit, bar: Bar) -> (Taper?, Taper?) {
   match block.up_to(2, :taper) {
-    [first, second] => (first.taper(unit, stock), second.taper(unit, stock))
+    [first, second] => (first.taper(unit, bar), second.taper(unit, bar))
     [only] => {
-      taper = only.taper(unit, stock)
+      taper = only.taper(unit, bar)
       (taper, if kind.has_like_ends { taper } else { none })
     }
     else => (none, none)

@@ -113,12 +113,12 @@ pub fn Line.waste(self, unit: Unit) -> Waste {
 }
 
 // Returns none for `taper none`.
-pub fn Line.taper(self, unit: Unit, stock: Bar) -> Taper? {
+pub fn Line.taper(self, unit: Unit, bar: Bar) -> Taper? {
   if @values is ["none"] { return none }
   [length, "to", tip] = @values
     else fail @expected("`taper LENGTH to SIZE`, `taper LENGTH to WIDTHxTHICKNESS` or `taper none`")
   (width, thickness) = tip.cut('x')
-  if thickness is none and stock.width != stock.thickness {
+  if thickness is none and bar.width != bar.thickness {
     fail @mistake("on a flat bar, give the tip as WIDTHxTHICKNESS")
   }
 

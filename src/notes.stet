@@ -23,12 +23,12 @@ pub fn notes_for(row: Row, units: Units) -> List<Text> {
 fn taper_notes(row: Row, units: Units) -> List<Text> {
   // Each taper has a note, with the stock for that end.
   claim if row.plan.forging.first_taper is some(taper) {
-    notes_end(result, "first end", taper, row.plan.blank.first_stock, units)
+    has_note_for_end(result, "first end", taper, row.plan.blank.first_stock, units)
   }
 
   claim if row.plan.forging.second_taper is some(taper)
       and marks_tapers(row.plan.blank, row.plan.forging) {
-    notes_end(result, "second end", taper, row.plan.blank.second_stock, units)
+    has_note_for_end(result, "second end", taper, row.plan.blank.second_stock, units)
   }
 
   forging = row.plan.forging
@@ -47,11 +47,6 @@ fn taper_notes(row: Row, units: Units) -> List<Text> {
   }
 
   notes
-}
-
-fn notes_end(notes: [Text], end: Str, taper: Taper, stock: Length, units: Units) -> Bool {
-  notes.has(taper_note(end, taper, stock, units))
-    or notes.has(taper_note("each end", taper, stock, units))
 }
 
 fn taper_note(end: Str, taper: Taper, stock: Length, units: Units) -> Text {
@@ -91,4 +86,16 @@ fn with_comment(job_line: Str, converted: Str, units: Units) -> Text {
 
 fn overall_note(size: Extent, shown: Unit) -> Text {
   "overall {shown.show_rounded_up(size.length)}x{shown.show_rounded_up(size.height)}"
+}
+
+// Whether the notes give this taper and stock, either for this end or for both.
+spec fn has_note_for_end(
+  notes: [Text],
+  end: Str,
+  taper: Taper,
+  stock: Length,
+  units: Units,
+) -> Bool {
+  notes.has(taper_note(end, taper, stock, units))
+    or notes.has(taper_note("each end", taper, stock, units))
 }

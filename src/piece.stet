@@ -125,8 +125,6 @@ fn Shape.face(self) -> List<Arc> {
   }
 }
 
-fn check_thins(stock: Bar, end: Taper?) {
-  if end is some(taper) and stock.stock_for(taper) is none {
-    fail Refusal.taper_does_not_thin(taper)
-  }
+fn check_thins(bar: Bar, end: Taper?) {
+  if end is some(taper) and bar.stock_for(taper) is none { fail Refusal.taper_does_not_thin(taper) }
 }

@@ -22,11 +22,11 @@ pub fn Settings.apply(edit self, setting: Line, unit: Unit) {
 }
 
 // Each of these says that a value is what a line gives, or is the default if there's no line.
-pub spec fn is_bar(stock: Bar?, given: Line?, unit: Unit) -> Bool {
+pub spec fn is_bar(bar: Bar?, given: Line?, unit: Unit) -> Bool {
   if given is some(written) {
-    written.bar(unit) returns value and stock == value
+    written.bar(unit) returns value and bar == value
   } else {
-    stock is none
+    bar is none
   }
 }
 
