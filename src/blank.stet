@@ -31,9 +31,9 @@ pub spec fn is_enough(length: Int, forging: Forging, waste: Waste) -> Bool {
   forging.bar.volume(length - waste.length) * million >= forging.volume() * (million + waste.share)
 }
 
-// Whether the stock that's marked at each end holds that end's taper, to the nanometre, and is
+// Whether the stock at each end holds that end's taper, to the nanometre, and is
 // shorter than the taper will be.
-pub spec fn marks_tapers(blank: Blank, forging: Forging) -> Bool {
+pub spec fn has_stock_for_tapers(blank: Blank, forging: Forging) -> Bool {
   is_stock_for(blank.first_stock, forging.bar, forging.first_taper)
     and is_stock_for(blank.second_stock, forging.bar, forging.second_taper)
 }
@@ -61,7 +61,7 @@ pub fn blank_for(forging: Forging, waste: Waste, step: PositiveLength) -> Blank 
 
   // The ends that are drawn out and the plain part all fit on the blank, with the waste to spare.
   claim result.first_stock + forging.plain + result.second_stock + waste.length <= result.cut
-  claim marks_tapers(result, forging)
+  claim has_stock_for_tapers(result, forging)
 
   first_stock = end_stock(forging.bar, forging.first_taper)
   second_stock = end_stock(forging.bar, forging.second_taper)

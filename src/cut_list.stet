@@ -64,7 +64,7 @@ fn row_cells(row: Row, units: Units) -> List<List<Text>> {
     and count == "{row.item.count}"
     and (row.plan.blank.cut % units.shown.cut_step != 0
       or is_exactly(cut, units.shown.size, row.plan.blank.cut))
-    and is_close_to(finished, units.shown.size, row.plan.finished, units.shown.shown_step)
+    and is_close_to(finished, units.shown.size, row.plan.finished, units.shown.mark)
     and name == row.item.name
   claim result[1..] == notes_for(row, units).map(note => note_cells(note))
 

@@ -37,8 +37,8 @@ pub fn plan(written: Piece, opening: Opening, units: Units) -> Plan {
   }
 
   claim if succeeds and opening.length is some(length) and result.shape is :scroll(coil) {
-    coil.straight % units.job.shown_step == 0
-      and written.size_as(Scroll { ..coil, straight: coil.straight + units.job.shown_step }).length
+    coil.straight % units.job.mark == 0
+      and written.size_as(Scroll { ..coil, straight: coil.straight + units.job.mark }).length
         > length
   }
 
@@ -48,7 +48,7 @@ pub fn plan(written: Piece, opening: Opening, units: Units) -> Plan {
   pattern.check_opens()
 
   fitted = fit_length(written, fit_height(written, pattern, opening, units.job), opening, units.job)
-  if opening.length is not none and fitted.straight > max_length - units.job.shown_step {
+  if opening.length is not none and fitted.straight > max_length - units.job.mark {
     fail Refusal.opening_too_large
   }
 
@@ -89,15 +89,15 @@ pub proof fn showing_changes_only_the_cut(
 fn fit_height(written: Piece, pattern: Scroll, opening: Opening, unit: Unit) -> Scroll {
   // They're the pattern at a whole number of marks, where it fits and one mark more wouldn't.
   claim if succeeds and opening.height is some(height) {
-    marks = result.spiral.outer / unit.shown_step
-    larger = scaled(pattern, marks + 1, unit.shown_step)
-    result == scaled(pattern, marks, unit.shown_step)
+    marks = result.spiral.outer / unit.mark
+    larger = scaled(pattern, marks + 1, unit.mark)
+    result == scaled(pattern, marks, unit.mark)
       and written.size_as(fit_length(written, result, opening, unit)).height <= height
       and written.size_as(fit_length(written, larger, opening, unit)).height > height
   }
 
   height = opening.height else return pattern
-  mark = unit.shown_step
+  mark = unit.mark
 
   // With more marks than this, the larger spiral would be over a kilometre.
   largest = max(pattern.spiral.outer, pattern.far_spiral()?.outer else 0)
@@ -157,7 +157,7 @@ fn fit_length(written: Piece, coil: Scroll, opening: Opening, unit: Unit) -> Scr
   }
 
   length = opening.length else return coil
-  mark = unit.shown_step
+  mark = unit.mark
   marks = search.fill(length, max_length / mark, length / mark, tried => {
     written.size_as(Scroll { ..coil, straight: tried * mark }).length
   })

@@ -1,6 +1,6 @@
 // Words the notes that go under a piece in the cut list.
 import ./bar { Taper }
-import ./blank { marks_tapers }
+import ./blank { has_stock_for_tapers }
 import ./drawing { Extent }
 import ./fit { Opening }
 import ./row { Row }
@@ -27,7 +27,7 @@ fn taper_notes(row: Row, units: Units) -> List<Text> {
   }
 
   claim if row.plan.forging.second_taper is some(taper)
-      and marks_tapers(row.plan.blank, row.plan.forging) {
+      and has_stock_for_tapers(row.plan.blank, row.plan.forging) {
     has_note_for_end(result, "second end", taper, row.plan.blank.second_stock, units)
   }
 

@@ -36,7 +36,7 @@ pub fn Piece.plan(self, unit: Unit) -> Plan {
   }
 
   claim if succeeds { result.blank.cut % unit.cut_step == 0 }
-  claim if succeeds { blank.marks_tapers(result.blank, result.forging) }
+  claim if succeeds { blank.has_stock_for_tapers(result.blank, result.forging) }
 
   // It's measured along its own shape and its own neutral axis, and rounded up to a nanometre.
   spec own_axis = axis.measure(@shape.face(), @bar.thickness, @neutral, @first_taper, @second_taper)

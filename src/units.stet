@@ -12,10 +12,11 @@ pub type PositiveLength = Int where 1 <= it <= max_length
 // Fractions, such as a count of turns or a share of waste, are kept as whole millionths.
 pub const million = 1_000_000
 
-// Blanks are rounded up to a `cut_step`. Other measurements are shown in whole marks, which are a
-// `shown_step` apart. Where a mark is too coarse, they go to a `fine_step` of 0.01 mm or 0.001 in.
+// Blanks are rounded up to a `cut_step`. Scrolls are fitted, and other measurements are written, to
+// a `mark` of 0.1 mm or 1/32 in. Where that's too coarse, there's a `fine_step` of 0.01 mm or
+// 0.001 in.
 pub table Unit | symbol: Str | size: PositiveLength | cut_step: PositiveLength
-    | shown_step: PositiveLength | fine_step: PositiveLength {
+    | mark: PositiveLength | fine_step: PositiveLength {
   millimetre | "mm" | 1_000_000  | 500_000 | 100_000 | 10_000
   inch       | "in" | 25_400_000 | 793_750 | 793_750 | 25_400
 }
@@ -109,7 +110,7 @@ pub fn Unit.show(self, nanometres: i128) -> Text {
   require nanometres >= 0
 
   // A whole number of steps, such as a cut or a total, is written exactly.
-  claim if nanometres % @cut_step == 0 or nanometres % @shown_step == 0 {
+  claim if nanometres % @cut_step == 0 or nanometres % @mark == 0 {
     is_exactly(result, @size, nanometres)
   }
 
@@ -165,12 +166,12 @@ pub spec fn nearest_step(nanometres: Int, step: PositiveLength) -> Int {
   if 2 * (nanometres - below) < step { below } else { below + step }
 }
 
-// Writes a measurement as closely as it can be marked on a bar.
+// Writes a measurement to the nearest mark.
 pub fn Unit.show_rounded(self, nanometres: Size) -> Text {
-  claim is_close_to(result, @size, nanometres, step: @shown_step)
-  claim is_exactly(result, @size, nearest_step(nanometres, @shown_step))
+  claim is_close_to(result, @size, nanometres, step: @mark)
+  claim is_exactly(result, @size, nearest_step(nanometres, @mark))
 
-  @show((nanometres + @shown_step / 2) / @shown_step * @shown_step)
+  @show((nanometres + @mark / 2) / @mark * @mark)
 }
 
 // Writes a length that the smith gave in the job. It's only rounded if another unit is shown.
@@ -178,7 +179,7 @@ pub fn Units.show_given(self, length: Length) -> Text {
   claim if @shown == @job {
     is_close_to(result, @shown.size, length, step: 1)
   } else {
-    is_exactly(result, @shown.size, nearest_step(length, @shown.shown_step))
+    is_exactly(result, @shown.size, nearest_step(length, @shown.mark))
   }
 
   if @shown == @job { @shown.show(length) } else { @shown.show_rounded(length) }
@@ -195,7 +196,7 @@ pub fn Unit.show_finely(self, length: Length) -> Text {
 
 // Writes a size as the first mark that's no smaller.
 pub fn Unit.show_rounded_up(self, nanometres: Size) -> Text {
-  claim is_exactly(result, @size, nanometres.ceil_div(@shown_step) * @shown_step)
+  claim is_exactly(result, @size, nanometres.ceil_div(@mark) * @mark)
 
-  @show(nanometres.ceil_div(@shown_step) * @shown_step)
+  @show(nanometres.ceil_div(@mark) * @mark)
 }
