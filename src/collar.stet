@@ -9,14 +9,6 @@ pub type Bundle =
   | rectangle(width: PositiveLength, height: PositiveLength, corner: Length)
   | circle(diameter: PositiveLength)
 
-// How wide the bundle is, along the side that the joint is in.
-spec fn Bundle.breadth(self) -> Int {
-  match self {
-    :rectangle(width, _, _) => width
-    :circle(diameter) => diameter
-  }
-}
-
 // `gap` is the straight distance between the ends of the inside face. On a rectangle, the ends meet
 // in the middle of a side that's `width` long.
 pub data Collar { bundle: Bundle, gap: Length = 0 }
@@ -46,9 +38,6 @@ pub fn Collar.face(self) -> List<Arc> {
       2 * corner <= height and 2 * corner + @gap <= width and @gap < width
     :circle(diameter) => @gap < diameter
   }
-
-  // No bundle can drop out between its ends.
-  claim if succeeds { @gap < @bundle.breadth() }
 
   // Its ends never pass each other.
   claim if succeeds { is_at_most_one_lap(result) }

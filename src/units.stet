@@ -166,12 +166,13 @@ pub spec fn nearest_step(nanometres: Int, step: PositiveLength) -> Int {
   if 2 * (nanometres - below) < step { below } else { below + step }
 }
 
+fn round_to(nanometres: Size, step: PositiveLength) -> Int { (nanometres + step / 2) / step * step }
+
 // Writes a measurement to the nearest mark.
 pub fn Unit.show_rounded(self, nanometres: Size) -> Text {
-  claim is_close_to(result, @size, nanometres, step: @mark)
   claim is_exactly(result, @size, nearest_step(nanometres, @mark))
 
-  @show((nanometres + @mark / 2) / @mark * @mark)
+  @show(round_to(nanometres, @mark))
 }
 
 // Writes a length that the smith gave in the job. It's only rounded if another unit is shown.
@@ -188,10 +189,9 @@ pub fn Units.show_given(self, length: Length) -> Text {
 // Writes a length that a scroll is to be made to. An error in a radius adds up around each turn, so
 // the nearest mark would change the blank by several millimetres.
 pub fn Unit.show_finely(self, length: Length) -> Text {
-  claim is_close_to(result, @size, length, step: @fine_step)
   claim is_exactly(result, @size, nearest_step(length, @fine_step))
 
-  @show_decimal((length + @fine_step / 2) / @fine_step * @fine_step)
+  @show_decimal(round_to(length, @fine_step))
 }
 
 // Writes a size as the first mark that's no smaller.
