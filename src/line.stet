@@ -8,7 +8,15 @@ import ./scroll { Growth, Spiral, Turns }
 import ./units { Length, PositiveLength, Unit, million }
 
 // `keyword` is none if the first word starts a piece, or is unknown.
-pub data Line { number: Int, is_indented: Bool, word: Text, keyword: Keyword?, values: List<Text> }
+pub type Line {
+  pub readonly number: Int,
+  pub readonly is_indented: Bool,
+  pub readonly word: Text,
+  pub readonly keyword: Keyword?,
+  pub readonly values: List<Text>,
+}
+  // Its keyword is the one that its first word spells.
+  claim every known: Keyword { (@keyword == known) == (known.name == @word) }
 
 pub data Mistake { line_number: Int, message: Text }
 
@@ -20,10 +28,7 @@ pub type Side = length | height
 
 pub fn Line.new(number: Int, is_indented: Bool, take words: List<Text>) -> Line {
   require words.size > 0
-
-  // Its keyword is the one that its first word spells.
   claim [result.word] + result.values == old words
-  claim every known: Keyword { (result.keyword == known) == (known.name == result.word) }
 
   word = words.remove(0)
   Line { number, is_indented, keyword: Keyword.from_name(word), word, values: words }
