@@ -26,8 +26,9 @@ None.
 ### Mistakes
 - A mistake stops the job at the first one found. A line that's left under a commented-out piece is
   reported before any other mistake in the job.
-- An unknown or repeated line is a mistake, and so is a setting that no piece uses, or a job with no
-  pieces. But a setting above the first piece is a default, which every piece may replace with its own.
+- A line that is unknown, repeated or not for its kind of piece is a mistake, and so is a setting that
+  no piece uses, or a job with no pieces. But a setting above the first piece is a default, which every
+  piece may replace with its own.
 - `fit` at the margin is a mistake, and so are a size of 0 and `fit length` together with `straight`.
 - Whether a name ends with a good line doesn't depend on the piece's bar or its other lines. So
   `scroll Hook taper 80 to 0` is a mistake even on flat bar, where a tip needs two sizes.

@@ -1,13 +1,17 @@
 # scrollstock
 
-Tells a blacksmith how much bar to cut for tapered scrolls and collars. It measures each piece along
-its neutral axis, and finds the blank that holds the same volume of metal, plus your waste allowance.
+This program tells a blacksmith how much bar to cut for scrolls, which are decorative spirals, and for
+collars, which are bands wrapped around other bars. You describe the finished pieces in a job file,
+and it prints the length of each *blank*, the straight piece of bar that you cut before forging.
 
-Build it with `stet build`, which writes tmp/main. Give it a job file, or a job on standard input:
+It allows for bending by measuring each piece along its *neutral axis*, the line within the bar that
+neither stretches nor shrinks as it's bent. It also allows for tapers. To make one you *draw out* the
+end of the bar, which means hammering it thinner, so that it grows longer. The blank holds the same
+volume of metal as the finished piece, plus your allowance for waste.
 
-    tmp/main examples/gate.job
+## Running it
 
-This job:
+The file examples/finial.job asks for two scrolls from flat bar, each with one end tapered:
 
     bar flat 20x6
     waste 3
@@ -18,7 +22,12 @@ This job:
       straight 120
       taper 80 to 30x1.5   # a fishtail
 
-prints this cut list:
+From the top folder of the project, build the program with `stet build`, which writes tmp/main. Then
+give it the job:
+
+    tmp/main examples/finial.job
+
+It prints this cut list:
 
     Flat 20 x 6 mm: 2 blanks, 689 mm total
     Qty    Cut  Finished  Piece
@@ -26,15 +35,20 @@ prints this cut list:
                             first end: draw 60 out to 80, ending at 30x1.5
                             overall 167.4x81.2
 
-So cut each blank 344.5 long, mark 60 from one end, and forge that out to 80. `Cut` includes the
-waste, and is rounded up to 0.5 mm or 1/32 in. `Finished` is the length of the neutral axis.
+So cut each blank 344.5 mm long, and forge the last 60 mm of one end out to 80 mm.
 
-`overall` is the length and height of the smallest rectangle that holds a scroll, seen from the side,
-rounded up to a mark of 0.1 mm or 1/32 in. Its length runs along the straight, or for an S, along the
-line between the spirals' centres.
+- `Cut` is the length of the blank. It includes the waste, and is rounded up to 0.5 mm or 1/32 in.
+- `Finished` is the length of the neutral axis. It and the length to draw out go to the nearest *mark*
+  on your rule, which is 0.1 mm or 1/32 in.
+- `overall` is every scroll's last note. It gives the length and height of the smallest rectangle that
+  holds the scroll, seen from the side, rounded up to a mark. Its length runs along the straight, or
+  for an S, along the line between the spirals' centres.
 
-It exits with 1 if a piece can't be made, 2 if the job or an option can't be read, and 3 if the list
-can't be written.
+There's a larger job, with every kind of piece, in examples/gate.job, and its list is in
+examples/gate.txt. If you name no file, the program reads the job from standard input.
+
+If a piece can't be made, the program says why, prints no list and exits with 1. It exits with 2 if
+the job or an option can't be read, and with 3 if the list can't be written.
 
 ## Writing a job
 
@@ -49,7 +63,7 @@ unless that's a comment too. Other comments end nothing.
 | Setting | Meaning |
 |-|-|
 | `units mm`, `units in` | The unit of the whole job. It comes first, and is mm if you leave it out. |
-| `bar square 10`, `bar round 10`, `bar flat 20x6` | The stock. A flat is width x thickness, so `6x20` is bent on edge. |
+| `bar square 10`, `bar round 10`, `bar flat 20x6` | The bar to cut from. A flat is width x thickness, so `6x20` is bent on edge. |
 | `neutral 0.4` | Where the neutral axis is, as a share of the thickness from the inside of the bend. It's 0.5 if you leave it out. |
 | `waste 3`, `waste 5%`, `waste 5% + 3` | What to add to each blank, for the saw, scale and trimming. |
 
@@ -68,7 +82,7 @@ is a mistake, since `count 12` needs its own line, but `collar top bar 2` is jus
 | `fit length 300` | scrolls | The length of the opening, in place of `straight`. |
 | `fit height 90` | scrolls | The height of the opening. The spirals are then a pattern, to enlarge or shrink. |
 | `around 20x12`, `around 20x10 corner 5`, `around round 20` | collars | The bundle, and the radius of its corners. The joint is in the middle of the first side. |
-| `gap 0.5` | collars | The space between the ends, which otherwise butt together. |
+| `gap 0.5` | collars | The space between the ends, which otherwise butt together. It has to be narrower than the bundle. |
 
 One `taper` is for a plain scroll's tip, and for both ends of any other piece. Give a second one for
 the other end, and write `taper none` for an end that has none. In the same way, a second `spiral`
@@ -76,7 +90,7 @@ gives a C or an S ends that differ.
 
 ## Fitting a scroll to its opening
 
-A scroll may have `fit length`, `fit height` or both. This job:
+A scroll may have `fit length`, `fit height` or both, as it does in examples/infill.job:
 
     bar flat 20x6
     c-scroll Infill
@@ -86,7 +100,12 @@ A scroll may have `fit length`, `fit height` or both. This job:
       fit length 300
       fit height 90
 
-prints what was worked out as lines that you can paste into a job, in place of the `fit` lines:
+Run that job:
+
+    tmp/main examples/infill.job
+
+The list gives what was worked out as lines that you can paste into the job, in place of its `spiral`
+and `fit` lines:
 
     Flat 20 x 6 mm: 8 blanks, 5256 mm total
     Qty  Cut  Finished  Piece
@@ -97,9 +116,10 @@ prints what was worked out as lines that you can paste into a job, in place of t
                           overall 300x90
 
 The straight and the first spiral's outer radius are whole marks, and with one mark more the scroll
-wouldn't fit. The other radii keep their proportions, to the nearest mark. Turns, bar and tapers stay
-as you wrote them. It's the fitted shape that has to be possible, and a scroll that's too long with no
-straight is refused, since its spirals are never shrunk to fit the length.
+wouldn't fit. If you fit both sides, each radius is judged with its own fitted straight. The other
+radii keep their proportions, to the nearest mark. Turns, bar and tapers stay as you wrote them. Only
+the fitted shape has to be possible. A scroll that's too long with no straight is refused, since its
+spirals are never shrunk to fit the length.
 
 It's the scroll's own size that has to fit. `overall` is rounded up, so it can pass an opening that
 lies between two marks: a scroll that's 300.03 long fits `fit length 300.05`, and its note says 300.1.
@@ -107,11 +127,11 @@ lies between two marks: a scroll that's 300.03 long fits `fit length 300.05`, an
 ## Showing the list in another unit
 
 If your rule isn't in the drawing's unit, add `--show in` or `--show mm`. The job is still read in its
-own `units`. With the first job above saved as finial.job,
+own `units`. This shows the first job in inches:
 
-    tmp/main --show in finial.job
+    tmp/main --show in examples/finial.job
 
-prints:
+It prints:
 
     Flat 20 x 6 mm: 2 blanks, 27-1/8 in total
     Qty      Cut  Finished  Piece
@@ -119,21 +139,30 @@ prints:
                               first end: draw 2-3/8 out to 3-5/32, ending at 1-3/16x1/16
                               overall 6-19/32x3-7/32
 
-`Cut`, `Finished`, the length to draw out and `overall` are rounded as they are for a job in that
-unit, and the total adds up the cuts as shown. A taper's length and tip go to the nearest 0.1 mm or
-1/32 in, and halves go up. The bar's name, mistakes and refusals stay in the job's unit.
+`Cut`, `Finished`, the length to draw out and `overall` are each rounded once, as they are for a job
+in that unit, and the total adds up the cuts as shown. A taper's length and tip go to the nearest
+mark, and halves go up. The bar's name, mistakes and refusals stay in the job's unit.
 
 A scroll is still fitted in the marks of the job's unit. Its `spiral` and `straight` notes stay in
-that unit too, so that you can paste them into the job, and a comment gives their lengths to the
-nearest 0.001 in or 0.01 mm, where halves go up:
+that unit too, so that you can paste them into the job. A comment gives their lengths to the nearest
+0.001 in or 0.01 mm, where halves go up, as decimals with no trailing zeros. So this command:
 
-    spiral log from 10 to 49.9 turns 1.5  # from 0.394 to 1.965 in
-    straight 195.9  # 7.713 in
+    tmp/main --show in examples/infill.job
 
-Rounding these to your rule's marks can change the blank by several millimetres.
+prints:
 
-An opening is seldom a whole number of the other unit's marks, so `overall` can pass it: the Infill's
-300x90 shows as 11-13/16x3-9/16.
+    Flat 20 x 6 mm: 8 blanks, 207 in total
+    Qty     Cut  Finished  Piece
+      8  25-7/8   28-5/32  c-scroll Infill
+                             each end: draw 1-19/32 out to 2-3/4, ending at 25/32x1/32
+                             spiral log from 10 to 49.9 turns 1.5  # from 0.394 to 1.965 in
+                             straight 195.9  # 7.713 in
+                             overall 11-13/16x3-9/16
+
+Rounding the lengths in those comments to your rule's marks can change the blank by several millimetres.
+
+An opening is seldom a whole number of the other unit's marks, so `overall` can pass it. Here
+11-13/16x3-9/16 is a little more than 300x90 mm.
 
 ## Limits
 
@@ -151,78 +180,44 @@ An opening is seldom a whole number of the other unit's marks, so `overall` can 
 
 ## What's proved, and what's tested
 
-The proofs below are about one step at a time. That each step is handed the right piece, opening and
-unit is only tested. Apart from working out the blank, the proofs don't rule out a crash.
+You can trust the step from a measured piece to the number in `Cut`. It's proved that this length
+holds all of the piece's metal and your waste, and is no longer than that apart from rounding up. The
+measuring itself is only tested, as is the search for coils that run into each other. Those tests are
+thorough up to about 3.5 turns, a radius of 180 mm and a thickness of 12 mm, and thin beyond that, so
+forge one before you cut a batch of anything larger.
 
-**Reading the job.** Proved:
-- Each piece is in the job once. It has its own count, and its own bar, neutral axis and waste, or
-  else the last ones above it, read in the job's unit. An indented line goes to the piece above it.
-- A piece's opening has the size that each of its `fit` lines gives.
-- A length that's accepted is within half a nanometre of the number that you wrote.
+A proof covers every input, while a test covers those that were tried. Each proof is about one step,
+and it's only tested that each step is handed the right piece, opening and unit. Apart from working
+out the blank, the proofs don't rule out a crash.
 
-Only tested: splitting the file into lines and words, what the words of a line mean, a piece's name,
-shape and tapers, that it's fitted only where it has a `fit` line, and that good jobs are accepted and
-mistakes reported. Every kind of line is tried on every kind of piece, to see that it's used or
-refused, both by itself and at the end of a name. Generated jobs try runs of settings between pieces,
-that a commented-out piece's lines reach no other piece, and that line endings make no difference.
+**Reading the job.** It's proved that each piece is in the job once, with its own count and the sizes
+that its `fit` lines give. It has its own bar, neutral axis and waste, or else the last ones above it.
+A length that's accepted is read to the nearest nanometre. It's only tested that the text is split
+correctly into lines, words and comments, that the words mean what this page says, that a piece gets
+its name, shape and tapers, that it's fitted only if it has a `fit` line, and that good jobs are
+accepted and mistakes reported.
 
-**Measuring a piece.** Proved:
-- It's measured with its own shape, thickness, neutral axis and tapers, and the result is rounded up
-  to a nanometre.
-- A taper that's too blunt (see Limits) is refused, and no other taper is called too short.
-- A collar's corners have to fit the bundle, and its gap has to be narrower than the bundle and fit the
-  flat of the joint's side. No other corner or gap is refused.
-- A collar's inside face bends only one way, and goes round at most once. On a round bundle that's
-  checked on every call.
-- A scroll gets no blank unless the search for collisions has passed it.
+**Measuring a piece.** It's proved that a piece is measured with its own shape, thickness, neutral axis
+and tapers, and that no scroll gets a blank until the search for collisions has passed it. The rules
+for refusing a blunt taper, and a collar's corners or gap, are proved too. The lengths, the overall
+size, the collisions and the other refusals are only tested, against textbook formulas and a separate
+slow model. The model agrees to 0.01 mm in length, and to 0.05 mm in clearance and size.
 
-Only tested: that the measured lengths and overall size are right, that the search finds every
-collision, the other refusals, and that a collar can't run into itself. Textbook formulas check some
-cases. A separate slow model checks generated single, C and S scrolls and both kinds of collar, with a
-taper at either end or both, to 0.01 mm in length and stock, and 0.05 mm in clearance and overall size.
-That includes scrolls that only just collide, and tapers that run round corners. The model goes up to
-about 3.5 turns, a radius of 180 mm and a thickness of 12 mm. Larger pieces have only a few worked
-cases, a test that thinning an end never lengthens the blank, and one that they don't crash.
+**Fitting a scroll.** Given the sizes that were measured, it's proved that a fitted scroll is no longer
+or higher than its opening, and that one mark more of fitted straight or radius wouldn't fit. It gets
+the same cut and sizes as if you had written its fitted shape. It's only tested, on scrolls of up to
+2 turns, that the other radii keep their proportions, that nothing else changes, that a scroll is
+refused only when it should be, and that its notes can be pasted back.
 
-**Fitting a scroll.** Proved, given the sizes that were measured:
-- A fitted scroll is no longer or higher than its opening.
-- Its fitted straight is a whole number of marks, and one mark more would make it too long.
-- Its fitted outer radius is a whole number of marks, and one mark more would make it too high, with
-  its own fitted straight if it has one.
-- Its cut, finished length and overall size are those that the piece gets if it has the fitted shape
-  and no `fit`. A piece with no opening keeps the shape that you wrote.
+**Working out the blank.** Given the length that was measured, it's proved that the blank is enough,
+and that one a rounding step and five nanometres shorter wouldn't be. A taper takes less bar than its
+finished length, and the length to draw out holds that taper, before its note rounds it up or down.
 
-Only tested: that the other radii keep their proportions and nothing else changes, that a scroll is
-refused only when it should be, and that the printed notes read back as the fitted shape. A slow model
-fits generated scrolls of up to 2 turns in both units, shows them in both, and pastes their notes back
-into the job.
+**Printing the list.** It's proved that nothing goes to standard output if any piece is refused.
+Otherwise each piece has one row, in the table for its bar, and the totals add up. `Cut` is exactly the
+blank's length, `Finished` is within half a mark, and each taper has a note. Rounding a blank for
+`--show` never changes its piece, or whether it can be made. It's only tested that all of the rows reach
+the printed text, that names, notes and reasons have the right words, numbers and units, and that with
+`--show` a scroll is still fitted in the job's marks and listed in the unit that you asked for.
 
-**Working out the blank.** Proved, given the length that was measured for the untapered part:
-- The blank holds all of the piece's metal and its waste allowance. A blank one rounding step and
-  five nanometres shorter wouldn't.
-- A taper counts as thinning the bar if its tip is no thicker and the metal lengthens, and not
-  otherwise. It then takes less stock than its finished length, and at least a third of it.
-- The length to draw out at each end holds that end's taper, to the nanometre. Its note rounds that
-  to the nearest mark, which may be down.
-
-**Printing the list.** Proved:
-- Rounding a blank for the other unit never changes whether its piece can be made, or the piece's shape,
-  metal, finished length or overall size. All of the above holds for a blank in either unit.
-- If any piece is refused, nothing goes to standard output. Otherwise a list is made.
-- Each piece has one row, in the one table for its bar, with its own count and name.
-- The number in `Cut` is exactly the length of that piece's blank, and `Finished` is within 0.05 mm
-  or 1/64 in of its measured length. Each taper has a note, made from its own end's stock.
-- A scroll's last note is made from its own overall size.
-- A table's totals are the sums of its rows, and together they cover the whole job.
-- When a job is run and the exit code is 0, what was printed is the list for the text that was read.
-
-Only tested: that all of those rows and tables reach the printed text, lining up the columns, and the
-wording of a bar's name, a note and a reason, including the units and rounding of their numbers. Whole
-lists for generated jobs of collars are compared with ones worked out by formula, shown in each unit.
-
-`--show` never changes a piece's shape, or whether it can be made. The proved part of that rule is the
-rounding, above. It's only tested that a scroll is still fitted in the job's own marks, and that the
-list comes out in the unit that you asked for.
-
-The rounding for a `--show` comment is proved to give the nearest 0.001 in or 0.01 mm, where halves go
-up. It's only tested that each comment has its own line's lengths, as decimals with no trailing zeros.
+To check all of this yourself, run `stet prove` and `stet test --scripts`.

@@ -190,6 +190,30 @@ test "a taper at just the second end has a note for that end" with scenarios {
   expect_list(input, list)
 }
 
+const readme: [u8] = embed "../README.md"
+const examples = embed "../examples/"
+
+// Indents the text as README.md does.
+fn as_sample(text: Str) -> Text {
+  text.lines().map(written => if written.is_empty() { "\n" } else { "    {written}\n" }).join("")
+}
+
+test "each command in README.md prints the list that follows it" with scenarios {
+  page = readme.utf8_lossy()
+  commands = page.split_text("    tmp/main ").list()[1..]
+  expect commands.size == 4
+  (arguments, some(below)) = each(commands).cut('\n') else panic("a list follows the command")
+  with_tool(() => {
+    (name, contents) = examples.first_where(((name, _)) => arguments.ends_with("examples/{name}"))
+      else panic("the command names an example")
+    expect page.contains(as_sample(contents.utf8_lossy()))
+
+    scenarios.write_file("examples/{name}", contents)
+    answer = run_command(arguments)
+    expect answer.exit_code == 0 and below.contains("\n\n{as_sample(answer.stdout)}\n")
+  })
+}
+
 // ---- Reading a job ----
 
 test "a job that can't be read exits with 2" with scenarios {
